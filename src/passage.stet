@@ -1,0 +1,15 @@
+// A stretch of the text, in UTF-8 byte offsets. It includes `start` and stops before `end`.
+pub data Passage { start: Int, end: Int }
+
+// Passages that only touch don't overlap.
+pub fn Passage.overlaps(self, other: Passage) -> Bool { @start < other.end and other.start < @end }
+
+// A passage contains itself.
+pub fn Passage.contains(self, other: Passage) -> Bool {
+  @start <= other.start and other.end <= @end
+}
+
+// Returns the shortest passage that contains both.
+pub fn Passage.joined(self, other: Passage) -> Passage {
+  Passage { start: min(@start, other.start), end: max(@end, other.end) }
+}
