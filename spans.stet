@@ -4,9 +4,15 @@
 pub module
 
 import ./src/passage
+import ./src/rules
 import ./src/words
 
 pub type Passage = passage.Passage
 pub type Drag = words.Drag
 pub type Words = words.Words
 pub type BadWord = words.BadWord
+
+pub type Mark = rules.Mark
+pub type Rules = rules.Rules
+pub type Relation = rules.Relation
+pub type DefaultRelation = rules.DefaultRelation
