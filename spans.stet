@@ -3,6 +3,8 @@
 
 pub module
 
+import ./src/document
+import ./src/marks
 import ./src/passage
 import ./src/rules
 import ./src/words
@@ -16,3 +18,8 @@ pub type Mark = rules.Mark
 pub type Rules = rules.Rules
 pub type Relation = rules.Relation
 pub type DefaultRelation = rules.DefaultRelation
+
+pub type Document = document.Document
+pub type Span = document.Span
+pub type SpanId = marks.SpanId
+pub type Refusal = document.Refusal

@@ -1,0 +1,160 @@
+// A text with its spans. Every change to them goes through this module.
+
+import ./marks { Marks, SpanId }
+import ./passage { Passage }
+import ./rules { Mark, Rules }
+import ./words { Drag, Words }
+
+// A mark that's in a document.
+pub data Span { id: SpanId, label: Text, passage: Passage }
+
+// Why an edit was refused. The document is as it was.
+pub type Refusal =
+  | no_words
+  | off_boundary
+  | conflict(List<SpanId>)  // The spans that are in the way, in reading order.
+  | no_such_span(SpanId)
+  | out_of_ids
+
+Refusal is Shown {
+  fn text(self) -> Text {
+    match self {
+      :no_words => "the span would have no words"
+      :off_boundary => "the passage isn't made of whole words"
+      :conflict(ids) =>
+        "the rules don't allow that overlap with {ids.size.with_noun("span", "spans")}"
+      :no_such_span(id) => "there's no span {Int(id)}"
+      :out_of_ids => "the document has no span ids left"
+    }
+  }
+}
+
+pub type Document {
+  pub readonly words: Words,
+  pub readonly rules: Rules,
+  marks: Marks,
+  next_id: Int,
+}
+  claim every _, mark in @marks.by_id { @words.is_whole_words(mark.passage) }
+  claim every id, mark in @marks.by_id {
+    every other_id, other in @marks.by_id { id == other_id or not @rules.conflict(mark, other) }
+  }
+  claim every id, _ in @marks.by_id { Int(id) < @next_id }
+
+pub fn Document.new(take words: Words, take rules: Rules) -> Document {
+  claim every id: SpanId { result.get(id) is none }
+
+  Document { words, rules, marks: Marks.new(), next_id: 1 }
+}
+
+pub fn Document.get(self, id: SpanId) -> Span? {
+  mark = try @marks.by_id.get(id)
+  Span { id, label: mark.label, passage: mark.passage }
+}
+
+// Returns the spans in reading order, with each before those that lie inside it.
+pub fn Document.spans(self) -> List<Span> { @marks.all().map(id => @span(id)) }
+
+// Returns the spans that share text with a passage, in reading order.
+pub fn Document.overlapping(self, passage: Passage) -> List<Span> {
+  in_text = Passage { start: max(passage.start, 0), end: min(passage.end, @words.text.size) }
+  if in_text.start >= in_text.end { return [] }
+  @marks.overlapping(in_text).map(id => @span(id))
+}
+
+// Returns the text that a span covers.
+pub fn Document.phrase(self, id: SpanId) -> Str? {
+  passage = try @marks.by_id.get(id)?.passage
+  @words.text[passage.start..passage.end]
+}
+
+// Labels the words that a drag touches.
+pub fn Document.mark(edit self, label: Str, drag: Drag) -> Span fails Refusal {
+  passage = @words.snap(drag) else fail :no_words
+  @add(Mark { label, passage })
+}
+
+// Adds exactly this mark, with no snapping.
+pub fn Document.add(edit self, mark: Mark) -> Span fails Refusal {
+  claim succeeds == (old self).has_room_for(mark)
+  claim if fails { identical(self, old self) }
+  claim if succeeds {
+    (old self).get(result.id) is none
+      and @get(result.id) == Span { id: result.id, label: mark.label, passage: mark.passage }
+      and keeps_other_spans(old self, self, result.id)
+  }
+
+  if not @words.allows(mark.passage) { fail :off_boundary }
+  id = SpanId(@next_id)
+  next_id = @next_id.checked_add(1) else fail :out_of_ids
+  @refuse_conflicts(mark, [])
+  @marks.put(id, mark)
+  @next_id = next_id
+  @span(id)
+}
+
+pub fn Document.relabel(edit self, id: SpanId, label: Str) fails Refusal {
+  claim if fails { identical(self, old self) }
+  claim if succeeds {
+    (old self).get(id) is some(span)
+      and @get(id) == Span { ..span, label }
+      and keeps_other_spans(old self, self, id)
+  }
+
+  mark = Mark { label, passage: @existing(id).passage }
+  @refuse_conflicts(mark, [id])
+  @marks.put(id, mark)
+}
+
+pub fn Document.remove(edit self, id: SpanId) fails Refusal {
+  claim fails == ((old self).get(id) is none)
+  claim if fails { identical(self, old self) }
+  claim @get(id) is none and keeps_other_spans(old self, self, id)
+
+  _ = @existing(id)
+  @marks.remove(id)
+}
+
+// Returns the spans that a mark conflicts with, apart from those that it would replace.
+fn Document.conflicts(self, mark: Mark, replaced: [SpanId]) -> List<SpanId> {
+  proved require @words.is_whole_words(mark.passage)
+
+  claim every id in result {
+    @marks.by_id.has(id) and not replaced.has(id) and @rules.conflict(mark, @marks.by_id[id])
+  }
+
+  claim every id, other in @marks.by_id {
+    replaced.has(id) or result.has(id) or not @rules.conflict(mark, other)
+  }
+
+  @marks.overlapping(mark.passage)
+    .filter(id => @rules.conflict(mark, @marks.by_id[id]) and not replaced.has(id))
+}
+
+fn Document.refuse_conflicts(self, mark: Mark, replaced: [SpanId]) fails Refusal {
+  proved require @words.is_whole_words(mark.passage)
+
+  claim succeeds
+    == every id, other in @marks.by_id { replaced.has(id) or not @rules.conflict(mark, other) }
+
+  in_the_way = @conflicts(mark, replaced)
+  if not in_the_way.is_empty() { fail :conflict(in_the_way) }
+}
+
+// Looks up an id that came from the caller.
+fn Document.existing(self, id: SpanId) -> read Mark fails Refusal {
+  @marks.by_id.get(id) else fail :no_such_span(id)
+}
+
+// Looks up an id that's known to be in use.
+fn Document.span(self, id: SpanId) -> Span { @get(id) else panic("the id is in use") }
+
+spec fn Document.has_room_for(self, mark: Mark) -> Bool {
+  @words.is_whole_words(mark.passage)
+    and @next_id < Int.max_value()
+    and every _, other in @marks.by_id { not @rules.conflict(mark, other) }
+}
+
+spec fn keeps_other_spans(before: Document, after: Document, changed: SpanId) -> Bool {
+  every id: SpanId { id == changed or after.get(id) == before.get(id) }
+}

@@ -1,0 +1,40 @@
+// A small document, and ways to name its passages by their text.
+
+import ./document { Document }
+import ./marks { SpanId }
+import ./passage { Passage }
+import ./rules { Mark, Rules }
+import ./words { Drag, Words }
+
+// A Person may lie inside a Quote, a Theme may overlap a Quote, and Phrases nest in each other.
+pub fn sample_rules() -> Rules {
+  var rules = Rules.new()
+  rules.set("Person", :inside, "Quote")
+  rules.set("Theme", :overlapping, "Quote")
+  rules.set("Phrase", :nested, "Phrase")
+  rules
+}
+
+pub fn sample(text: Str = "a b c d e f g h") -> Document {
+  Document.new(Words.split_where(text, char => char == ' '), sample_rules())
+}
+
+// The first place where the text has this phrase.
+pub fn passage_of(document: Document, phrase: Str) -> Passage {
+  start = document.words.text.find_bytes(phrase) else panic("the phrase is in the text")
+  Passage { start, end: start + phrase.size }
+}
+
+pub fn over(document: Document, phrase: Str) -> Drag {
+  passage = passage_of(document, phrase)
+  Drag { from: passage.start, to: passage.end }
+}
+
+pub fn put(edit document: Document, label: Str, phrase: Str) -> ignorable SpanId {
+  document.add(Mark { label, passage: passage_of(document, phrase) }).id
+}
+
+// Lists the spans, as in "Quote(a b) Person(b)".
+pub fn summary(document: Document) -> Text {
+  document.spans().map(span => "{span.label}({document.phrase(span.id) else "?"})").join(" ")
+}
