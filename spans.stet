@@ -22,4 +22,5 @@ pub type DefaultRelation = rules.DefaultRelation
 pub type Document = document.Document
 pub type Span = document.Span
 pub type SpanId = marks.SpanId
+pub type Link = document.Link
 pub type Refusal = document.Refusal

@@ -1,4 +1,6 @@
-// A text with its spans. Every change to them goes through this module.
+// A text with its spans and links. Every change to them goes through this module.
+
+part links
 
 import ./marks { Marks, SpanId }
 import ./passage { Passage }
@@ -14,6 +16,7 @@ pub type Refusal =
   | off_boundary
   | conflict(List<SpanId>)  // The spans that are in the way, in reading order.
   | no_such_span(SpanId)
+  | self_link
   | out_of_ids
 
 Refusal is Shown {
@@ -24,6 +27,7 @@ Refusal is Shown {
       :conflict(ids) =>
         "the rules don't allow that overlap with {ids.size.with_noun("span", "spans")}"
       :no_such_span(id) => "there's no span {Int(id)}"
+      :self_link => "a span can't be linked to itself"
       :out_of_ids => "the document has no span ids left"
     }
   }
@@ -33,6 +37,7 @@ pub type Document {
   pub readonly words: Words,
   pub readonly rules: Rules,
   marks: Marks,
+  link_set: Set<Link>,
   next_id: Int,
 }
   claim every _, mark in @marks.by_id { @words.is_whole_words(mark.passage) }
@@ -40,11 +45,14 @@ pub type Document {
     every other_id, other in @marks.by_id { id == other_id or not @rules.conflict(mark, other) }
   }
   claim every id, _ in @marks.by_id { Int(id) < @next_id }
+  claim every link in @link_set {
+    @marks.by_id.has(link.from) and @marks.by_id.has(link.to) and link.from != link.to
+  }
 
 pub fn Document.new(take words: Words, take rules: Rules) -> Document {
   claim every id: SpanId { result.get(id) is none }
 
-  Document { words, rules, marks: Marks.new(), next_id: 1 }
+  Document { words, rules, marks: Marks.new(), link_set: Set(), next_id: 1 }
 }
 
 pub fn Document.get(self, id: SpanId) -> Span? {
@@ -84,6 +92,8 @@ pub fn Document.add(edit self, mark: Mark) -> Span fails Refusal {
       and keeps_other_spans(old self, self, result.id)
   }
 
+  claim identical(@link_set, old @link_set)
+
   if not @words.allows(mark.passage) { fail :off_boundary }
   id = SpanId(@next_id)
   next_id = @next_id.checked_add(1) else fail :out_of_ids
@@ -101,18 +111,27 @@ pub fn Document.relabel(edit self, id: SpanId, label: Str) fails Refusal {
       and keeps_other_spans(old self, self, id)
   }
 
+  claim identical(@link_set, old @link_set)
+
   mark = Mark { label, passage: @existing(id).passage }
   @refuse_conflicts(mark, [id])
   @marks.put(id, mark)
 }
 
-pub fn Document.remove(edit self, id: SpanId) fails Refusal {
+// Removes a span along with its links, and returns those links.
+pub fn Document.remove(edit self, id: SpanId) -> ignorable List<Link> fails Refusal {
   claim fails == ((old self).get(id) is none)
   claim if fails { identical(self, old self) }
   claim @get(id) is none and keeps_other_spans(old self, self, id)
+  claim every link: Link {
+    @has_link(link) == ((old self).has_link(link) and not link.touches(id))
+  }
 
   _ = @existing(id)
+  dropped = @links_of(id)
+  @link_set.retain(link => not link.touches(id))
   @marks.remove(id)
+  dropped
 }
 
 // Returns the spans that a mark conflicts with, apart from those that it would replace.
