@@ -23,4 +23,6 @@ pub type Document = document.Document
 pub type Span = document.Span
 pub type SpanId = marks.SpanId
 pub type Link = document.Link
+pub type OnConflict = document.OnConflict
+pub type Outcome = document.Outcome
 pub type Refusal = document.Refusal

@@ -1,9 +1,9 @@
 // A text with its spans and links. Every change to them goes through this module.
 
-part links
+part links, placing, trimming
 
 import ./marks { Marks, SpanId }
-import ./passage { Passage }
+import ./passage { Passage, Side }
 import ./rules { Mark, Rules }
 import ./words { Drag, Words }
 
@@ -74,12 +74,6 @@ pub fn Document.overlapping(self, passage: Passage) -> List<Span> {
 pub fn Document.phrase(self, id: SpanId) -> Str? {
   passage = try @marks.by_id.get(id)?.passage
   @words.text[passage.start..passage.end]
-}
-
-// Labels the words that a drag touches.
-pub fn Document.mark(edit self, label: Str, drag: Drag) -> Span fails Refusal {
-  passage = @words.snap(drag) else fail :no_words
-  @add(Mark { label, passage })
 }
 
 // Adds exactly this mark, with no snapping.

@@ -2,7 +2,7 @@ import ./samples { over, passage_of, put, sample, summary }
 
 test "a drag marks the words that it touches" {
   var document = sample("we met Ada Lovelace")
-  span = document.mark("Person", Drag { from: 13, to: 9 })
+  span = document.mark("Person", Drag { from: 13, to: 9 }).span
   expect document.phrase(span.id) == "Ada Lovelace" and document.spans() == [span]
   expect document.mark("Person", Drag { from: 2, to: 3 }) fails :no_words
 }

@@ -1,6 +1,9 @@
 // A stretch of the text, in UTF-8 byte offsets. It includes `start` and stops before `end`.
 pub data Passage { start: Int, end: Int }
 
+// One end of a passage.
+pub type Side = start | end
+
 // Passages that only touch don't overlap.
 pub fn Passage.overlaps(self, other: Passage) -> Bool { @start < other.end and other.start < @end }
 

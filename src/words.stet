@@ -97,6 +97,8 @@ pub fn Words.snap(self, drag: Drag) -> Passage? {
 
 // Returns the words that overlap a passage.
 internal fn Words.touching(self, passage: Passage) -> [Passage] {
+  claim every word in result { @list.has(word) and word.overlaps(passage) }
+
   first = @list.partition_point(word => word.end <= passage.start)
   after_last = @list.partition_point(word => word.start < passage.end)
   if first < after_last { @list[first..after_last] } else { [] }
