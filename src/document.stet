@@ -1,10 +1,10 @@
 // A text with its spans and links. Every change to them goes through this module.
 
-part links, placing, trimming
+part links, merging, placing, trimming
 
 import ./marks { Marks, SpanId }
 import ./passage { Passage, Side }
-import ./rules { Mark, Rules }
+import ./rules { Mark, Rules, conflicts_are_mutual }
 import ./words { Drag, Words }
 
 // A mark that's in a document.
@@ -91,7 +91,7 @@ pub fn Document.add(edit self, mark: Mark) -> Span fails Refusal {
   if not @words.allows(mark.passage) { fail :off_boundary }
   id = SpanId(@next_id)
   next_id = @next_id.checked_add(1) else fail :out_of_ids
-  @refuse_conflicts(mark, [])
+  @refuse_conflicts(mark, Set())
   @marks.put(id, mark)
   @next_id = next_id
   @span(id)
@@ -108,7 +108,7 @@ pub fn Document.relabel(edit self, id: SpanId, label: Str) fails Refusal {
   claim identical(@link_set, old @link_set)
 
   mark = Mark { label, passage: @existing(id).passage }
-  @refuse_conflicts(mark, [id])
+  @refuse_conflicts(mark, Set.of([id]))
   @marks.put(id, mark)
 }
 
@@ -129,7 +129,7 @@ pub fn Document.remove(edit self, id: SpanId) -> ignorable List<Link> fails Refu
 }
 
 // Returns the spans that a mark conflicts with, apart from those that it would replace.
-fn Document.conflicts(self, mark: Mark, replaced: [SpanId]) -> List<SpanId> {
+fn Document.conflicts(self, mark: Mark, replaced: Set<SpanId>) -> List<SpanId> {
   proved require @words.is_whole_words(mark.passage)
 
   claim every id in result {
@@ -144,7 +144,7 @@ fn Document.conflicts(self, mark: Mark, replaced: [SpanId]) -> List<SpanId> {
     .filter(id => @rules.conflict(mark, @marks.by_id[id]) and not replaced.has(id))
 }
 
-fn Document.refuse_conflicts(self, mark: Mark, replaced: [SpanId]) fails Refusal {
+fn Document.refuse_conflicts(self, mark: Mark, replaced: Set<SpanId>) fails Refusal {
   proved require @words.is_whole_words(mark.passage)
 
   claim succeeds

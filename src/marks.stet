@@ -78,6 +78,20 @@ internal fn Marks.remove(edit self, id: SpanId) {
   }
 }
 
+internal fn Marks.remove_all(edit self, ids: [SpanId]) {
+  claim every id: SpanId {
+    @by_id.get(id) == if ids.has(id) { none } else { (old @by_id).get(id) }
+  }
+
+  for at, removed in ids {
+    invariant every id: SpanId {
+      @by_id.get(id) == if ids[..at].has(id) { none } else { (old @by_id).get(id) }
+    }
+
+    @remove(removed)
+  }
+}
+
 // Returns the marks that overlap a passage, in reading order.
 internal fn Marks.overlapping(self, passage: Passage) -> List<SpanId> {
   require 0 <= passage.start < passage.end

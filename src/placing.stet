@@ -3,18 +3,25 @@
 part of document
 
 // What to do with a mark that breaks the rules. If that doesn't make it fit, it's refused.
-pub table OnConflict | trims: Bool {
-  refuse             | false
-  trim               | true
+pub table OnConflict | merges: Bool | trims: Bool {
+  refuse             | false        | false
+  trim               | false        | true
+  merge              | true         | false
+  merge_and_trim     | true         | true
 }
 
 // What became of a mark that was accepted.
-pub data Outcome { span: Span, was_trimmed: Bool }
+pub data Outcome {
+  span: Span,
+  was_trimmed: Bool,
+  merged: List<SpanId> = [],       // The spans that are gone, and are now part of `span`.
+  dropped_links: List<Link> = [],  // The links between spans that are now one.
+}
 
 // A mark that someone asked for. Its anchor is the end that they began from.
-type Request { mark: Mark, anchor: Side }
+type Request { mark: Mark, anchor: Side, on_conflict: OnConflict }
 
-// Labels the words that a drag touches.
+// Labels the words that a drag touches. If it merges with spans, it takes the oldest one's id.
 pub fn Document.mark(
   edit self,
   label: Str,
@@ -22,11 +29,95 @@ pub fn Document.mark(
   on_conflict: OnConflict = :refuse,
 ) -> Outcome fails Refusal {
   claim if fails { identical(self, old self) }
-  claim if succeeds { keeps_other_spans(old self, self, result.span.id) }
+  claim if succeeds {
+    result.span.label == label and loses_nothing(old self, self, result)
+  }
+
+  claim if succeeds and (old self).get(result.span.id) is some(before) {
+    on_conflict.merges and before.label == label and result.span.passage.contains(before.passage)
+  }
+
+  claim if succeeds and not on_conflict.merges { result.merged.is_empty() }
 
   passage = @words.snap(drag) else fail :no_words
   anchor: Side = if drag.from <= drag.to { :start } else { :end }
-  request = Request { mark: Mark { label, passage }, anchor }
-  fitted = if on_conflict.trims { @trimmed(request) else passage } else { passage }
-  Outcome { span: @add(Mark { label, passage: fitted }), was_trimmed: fitted != passage }
+  plan = @plan(Request { mark: Mark { label, passage }, anchor, on_conflict })
+  oldest = plan.absorbed.keys().min() else return Outcome {
+    span: @add(plan.mark),
+    was_trimmed: not plan.mark.passage.contains(passage),
+  }
+
+  @carry_out(plan, oldest, passage)
+}
+
+// Merges and trims a request as far as it allows. The plan may still have conflicts.
+fn Document.plan(self, request: Request) -> Plan {
+  proved require @words.is_whole_words(request.mark.passage)
+
+  claim @is_sound(result) and result.mark.label == request.mark.label
+  claim request.on_conflict.merges or result.absorbed.is_empty()
+
+  // Merging comes first, since it may cure a conflict that a trim would otherwise cut away.
+  plan = @merged(request, request.mark.passage)
+  if not request.on_conflict.trims { return plan }
+  trimmed = @trimmed(Request { ..request, mark: plan.mark }) else return plan
+  @merged(request, trimmed)
+}
+
+// Gives a plan's mark to an existing span, which takes over from the others that the plan absorbs.
+fn Document.carry_out(edit self, plan: Plan, id: SpanId, wanted: Passage) -> Outcome fails Refusal {
+  proved require @is_sound(plan) and @marks.by_id.has(id)
+
+  claim if fails { identical(self, old self) }
+  claim if succeeds {
+    result.span == Span { id, label: plan.mark.label, passage: plan.mark.passage }
+      and loses_nothing(old self, self, result)
+  }
+
+  claim if succeeds {
+    every other in result.merged { plan.absorbed.has(other) }
+  }
+
+  var replaced = copy plan.absorbed
+  replaced.add(id)
+  @refuse_conflicts(plan.mark, replaced)
+
+  merged = plan.absorbed.keys().filter(other => other != id)
+  dropped_links = redirect_links(edit @link_set, replaced, id)
+  prove every other: SpanId { replaced.has(other) == (other == id or merged.has(other)) }
+  @marks.remove_all(merged)
+  prove every other_id, other in @marks.by_id {
+    other_id == id or not (@rules.conflict(plan.mark, other) or @rules.conflict(other, plan.mark))
+  } by {
+    conflicts_are_mutual(@rules, plan.mark, other)
+  }
+
+  @marks.put(id, plan.mark)
+  Outcome {
+    span: @span(id),
+    was_trimmed: not plan.mark.passage.contains(wanted),
+    merged,
+    dropped_links,
+  }
+}
+
+// The outcome's span is in the document. Each span that it reports as merged had the same label,
+// and lies within it. The other spans are as they were, and each link has followed its spans.
+spec fn loses_nothing(before: Document, after: Document, outcome: Outcome) -> Bool {
+  span = outcome.span
+  after.get(span.id) == span
+    and (every id in outcome.merged {
+      after.get(id) is none
+        and before.get(id) is some(gone)
+        and gone.label == span.label
+        and span.passage.contains(gone.passage)
+    })
+    and (every id: SpanId {
+      id == span.id or outcome.merged.has(id) or after.get(id) == before.get(id)
+    })
+    and every link in before.link_set {
+      from = if outcome.merged.has(link.from) { span.id } else { link.from }
+      to = if outcome.merged.has(link.to) { span.id } else { link.to }
+      from == to or after.has_link(Link { from, kind: link.kind, to })
+    }
 }

@@ -63,10 +63,15 @@ fn nth_from(side: Side, words: [Passage], count: Int) -> Passage {
   }
 }
 
-// Returns the spans that overlap `near` and don't permit the request's label on `candidate`.
+// Returns the spans that overlap `near` and don't permit the request's label on `candidate`. A span
+// that the request could merge with is no obstacle.
 fn Document.obstacles(self, request: Request, candidate: Passage, near: Passage) -> List<SpanId> {
   mark = Mark { label: request.mark.label, passage: candidate }
-  @marks.overlapping(near).filter(id => not @rules.permits(mark, @marks.by_id[id]))
+  @marks.overlapping(near).filter(id => {
+    other = @marks.by_id[id]
+    is_mergeable = request.on_conflict.merges and other.label == mark.label
+    not is_mergeable and not @rules.permits(mark, other)
+  })
 }
 
 // Whether an obstacle would permit the candidate once that had grown to the obstacle's far end. If

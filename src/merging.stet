@@ -1,0 +1,82 @@
+// Joining a mark with the spans of its own label that it conflicts with.
+
+part of document
+
+// The mark that a request has become, and the spans that would be part of it.
+type Plan { mark: Mark, absorbed: Set<SpanId> }
+
+// Puts the request's label on a passage. If the request merges, the passage grows over the spans
+// that it absorbs.
+fn Document.merged(self, request: Request, passage: Passage) -> Plan {
+  proved require @words.is_whole_words(passage)
+
+  claim @is_sound(result) and result.mark.label == request.mark.label
+  claim request.on_conflict.merges or result.absorbed.is_empty()
+
+  label = request.mark.label
+  var plan = Plan { mark: Mark { label, passage }, absorbed: Set() }
+  if not request.on_conflict.merges { return plan }
+
+  // Where a label nests in itself, growing can bring the mark into conflict with another span.
+  loop {
+    invariant @is_sound(plan) and plan.mark.label == label
+
+    more = @conflicts(plan.mark, plan.absorbed).filter(id => @marks.by_id[id].label == label)
+    if more.is_empty() { return plan }
+    for id in more {
+      invariant @is_sound(plan) and plan.mark.label == label
+
+      plan.mark.passage = plan.mark.passage.joined(@marks.by_id[id].passage)
+      plan.absorbed.add(id)
+    }
+  }
+}
+
+// Moves the links of several spans to one of them, and returns those that would join it to itself.
+// Links that become the same are kept once.
+fn redirect_links(edit links: Set<Link>, spans: Set<SpanId>, survivor: SpanId) -> List<Link> {
+  claim every link in old links {
+    moved = redirected(link, spans, survivor)
+    moved.from == moved.to or links.has(moved)
+  }
+
+  claim every link in links {
+    link.from != link.to and any before in old links { link == redirected(before, spans, survivor) }
+  }
+
+  var dropped = List<Link>()
+  before = replace(edit links, Set()).keys()
+  for at, link in before {
+    invariant every done in before[..at] {
+      moved = redirected(done, spans, survivor)
+      moved.from == moved.to or links.has(moved)
+    }
+
+    invariant every kept in links {
+      kept.from != kept.to and any done in before { kept == redirected(done, spans, survivor) }
+    }
+
+    moved = redirected(link, spans, survivor)
+    if moved.from == moved.to { dropped.push(link) } else { links.add(moved) }
+  }
+
+  dropped
+}
+
+fn redirected(link: Link, spans: Set<SpanId>, survivor: SpanId) -> Link {
+  Link {
+    from: if spans.has(link.from) { survivor } else { link.from },
+    kind: link.kind,
+    to: if spans.has(link.to) { survivor } else { link.to },
+  }
+}
+
+// The plan's mark is on whole words, and everything that it absorbs has its label and lies within
+// it.
+spec fn Document.is_sound(self, plan: Plan) -> Bool {
+  @words.is_whole_words(plan.mark.passage) and every id in plan.absorbed {
+    @marks.by_id.get(id) is some(other)
+      and other.label == plan.mark.label
+      and plan.mark.passage.contains(other.passage)
+  }
+}
