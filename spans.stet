@@ -10,6 +10,7 @@ import ./src/rules
 import ./src/words
 
 pub type Passage = passage.Passage
+pub type Side = passage.Side
 pub type Drag = words.Drag
 pub type Words = words.Words
 pub type BadWord = words.BadWord

@@ -1,6 +1,6 @@
 // A text with its spans and links. Every change to them goes through this module.
 
-part links, merging, placing, trimming
+part links, merging, placing, resizing, trimming
 
 import ./marks { Marks, SpanId }
 import ./passage { Passage, Side }

@@ -11,17 +11,18 @@ fn Document.merged(self, request: Request, passage: Passage) -> Plan {
   proved require @words.is_whole_words(passage)
 
   claim @is_sound(result) and result.mark.label == request.mark.label
-  claim request.on_conflict.merges or result.absorbed.is_empty()
+  claim request.merges or (result.absorbed.is_empty() and result.mark.passage == passage)
 
   label = request.mark.label
   var plan = Plan { mark: Mark { label, passage }, absorbed: Set() }
-  if not request.on_conflict.merges { return plan }
+  if not request.merges { return plan }
 
   // Where a label nests in itself, growing can bring the mark into conflict with another span.
   loop {
     invariant @is_sound(plan) and plan.mark.label == label
 
-    more = @conflicts(plan.mark, plan.absorbed).filter(id => @marks.by_id[id].label == label)
+    more = @conflicts(plan.mark, plan.absorbed)
+      .filter(id => id != request.resized and @marks.by_id[id].label == label)
     if more.is_empty() { return plan }
     for id in more {
       invariant @is_sound(plan) and plan.mark.label == label

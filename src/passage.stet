@@ -4,6 +4,18 @@ pub data Passage { start: Int, end: Int }
 // One end of a passage.
 pub type Side = start | end
 
+internal table Side.opposite(self) -> Side {
+  :start => :end
+  :end   => :start
+}
+
+pub fn Passage.at(self, side: Side) -> Int {
+  match side {
+    :start => @start
+    :end => @end
+  }
+}
+
 // Passages that only touch don't overlap.
 pub fn Passage.overlaps(self, other: Passage) -> Bool { @start < other.end and other.start < @end }
 

@@ -19,7 +19,13 @@ pub data Outcome {
 }
 
 // A mark that someone asked for. Its anchor is the end that they began from.
-type Request { mark: Mark, anchor: Side, on_conflict: OnConflict }
+type Request {
+  mark: Mark,
+  anchor: Side,
+  merges: Bool,
+  trims: Bool,
+  resized: SpanId? = none,  // The span that the mark would replace.
+}
 
 // Labels the words that a drag touches. If it merges with spans, it takes the oldest one's id.
 pub fn Document.mark(
@@ -41,7 +47,8 @@ pub fn Document.mark(
 
   passage = @words.snap(drag) else fail :no_words
   anchor: Side = if drag.from <= drag.to { :start } else { :end }
-  plan = @plan(Request { mark: Mark { label, passage }, anchor, on_conflict })
+  mark = Mark { label, passage }
+  plan = @plan(Request { mark, anchor, merges: on_conflict.merges, trims: on_conflict.trims })
   oldest = plan.absorbed.keys().min() else return Outcome {
     span: @add(plan.mark),
     was_trimmed: not plan.mark.passage.contains(passage),
@@ -55,11 +62,15 @@ fn Document.plan(self, request: Request) -> Plan {
   proved require @words.is_whole_words(request.mark.passage)
 
   claim @is_sound(result) and result.mark.label == request.mark.label
-  claim request.on_conflict.merges or result.absorbed.is_empty()
+  claim request.merges or result.absorbed.is_empty()
+  claim request.merges or request.mark.passage.contains(result.mark.passage)
+  claim if request.resized is not none and not request.merges {
+    result.mark.passage.at(request.anchor) == request.mark.passage.at(request.anchor)
+  }
 
   // Merging comes first, since it may cure a conflict that a trim would otherwise cut away.
   plan = @merged(request, request.mark.passage)
-  if not request.on_conflict.trims { return plan }
+  if not request.trims { return plan }
   trimmed = @trimmed(Request { ..request, mark: plan.mark }) else return plan
   @merged(request, trimmed)
 }

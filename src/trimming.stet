@@ -5,7 +5,8 @@
 
 part of document
 
-// Returns the permitted part of a request that begins nearest its anchor, and the longest such.
+// Returns the permitted part of a request that begins nearest its anchor, and the longest such. A
+// span that's being resized keeps its anchor.
 fn Document.trimmed(self, request: Request) -> Passage? {
   proved require @words.is_whole_words(request.mark.passage)
 
@@ -13,10 +14,15 @@ fn Document.trimmed(self, request: Request) -> Passage? {
     @words.is_whole_words(fit) and request.mark.passage.contains(fit)
   }
 
+  claim if result is some(fit) and request.resized is not none {
+    fit.at(request.anchor) == request.mark.passage.at(request.anchor)
+  }
+
   wanted = request.mark.passage
   if @obstacles(request, wanted, wanted).is_empty() { return wanted }
 
   words = @words.touching(wanted)
+  if request.resized is not none { return @longest_fit(request, words) }
   for skipped in 0..words.size {
     rest = match request.anchor {
       :start => words[skipped..]
@@ -33,12 +39,20 @@ fn Document.trimmed(self, request: Request) -> Passage? {
 // It carries on past a conflict that growing may cure, as a quote does halfway through a name.
 fn Document.longest_fit(self, request: Request, words: [Passage]) -> Passage? {
   require not words.is_empty()
+  proved require every j in 0..words.size {
+    every i in 0..j { words[i].end <= words[j].start }
+  }
+
+  proved require every word in words { word.start < word.end }
 
   claim if result is some(fit) {
     (any word in words { word.start == fit.start }) and (any word in words { word.end == fit.end })
   }
 
-  claim if result is some(fit) and words.all(word => word.start < word.end) { fit.start < fit.end }
+  claim if result is some(fit) { fit.start < fit.end }
+  claim if result is some(fit) {
+    fit.at(request.anchor) == nth_from(request.anchor, words, 0).at(request.anchor)
+  }
 
   first = nth_from(request.anchor, words, 0)
   var previous = first, longest: Passage? = none
@@ -63,14 +77,17 @@ fn nth_from(side: Side, words: [Passage], count: Int) -> Passage {
   }
 }
 
-// Returns the spans that overlap `near` and don't permit the request's label on `candidate`. A span
-// that the request could merge with is no obstacle.
+// Returns the spans that overlap `near` and don't permit the request's label on `candidate`.
 fn Document.obstacles(self, request: Request, candidate: Passage, near: Passage) -> List<SpanId> {
   mark = Mark { label: request.mark.label, passage: candidate }
+  @neighbors(request, near).filter(id => not @rules.permits(mark, @marks.by_id[id]))
+}
+
+// Returns the spans that overlap `near`, apart from those that the request could replace.
+fn Document.neighbors(self, request: Request, near: Passage) -> List<SpanId> {
   @marks.overlapping(near).filter(id => {
-    other = @marks.by_id[id]
-    is_mergeable = request.on_conflict.merges and other.label == mark.label
-    not is_mergeable and not @rules.permits(mark, other)
+    is_mergeable = request.merges and @marks.by_id[id].label == request.mark.label
+    id != request.resized and not is_mergeable
   })
 }
 

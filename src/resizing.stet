@@ -1,0 +1,65 @@
+// Moving one end of a span.
+
+part of document
+
+// Drags one end of a span to a caret offset. The span keeps its id and its links.
+pub fn Document.resize(
+  edit self,
+  id: SpanId,
+  side: Side,
+  to: Int,
+  on_conflict: OnConflict = :refuse,
+) -> Outcome fails Refusal {
+  claim if fails { identical(self, old self) }
+  claim if succeeds { is_resize(old self, self, id, side, on_conflict, result) }
+
+  fixed = @existing(id).passage.at(side.opposite())
+  has_crossed = match side {
+    :start => to >= fixed
+    :end => to <= fixed
+  }
+
+  if has_crossed { fail :no_words }
+  passage =
+    @words.snap(Drag { from: fixed, to }) else panic("the drag touches the word at the fixed end")
+  @carry_out(@plan(@resize_request(id, side, passage, on_conflict)), id, passage)
+}
+
+fn Document.resize_request(
+  self,
+  id: SpanId,
+  side: Side,
+  passage: Passage,
+  on_conflict: OnConflict,
+) -> Request {
+  current = @marks.by_id[id]
+  Request {
+    mark: Mark { label: current.label, passage },
+    anchor: side.opposite(),
+
+    // Someone who shortens a span doesn't mean it to swallow the ones inside it.
+    merges: on_conflict.merges and not current.passage.contains(passage),
+    trims: on_conflict.trims,
+    resized: id,
+  }
+}
+
+// The span keeps its label, and unless it may merge, its other end and all the other spans stay
+// put.
+spec fn is_resize(
+  before: Document,
+  after: Document,
+  id: SpanId,
+  side: Side,
+  on_conflict: OnConflict,
+  outcome: Outcome,
+) -> Bool {
+  original = before.get(id) else return false
+  fixed = side.opposite()
+  outcome.span.id == id
+    and outcome.span.label == original.label
+    and loses_nothing(before, after, outcome)
+    and (on_conflict.merges
+      or (outcome.merged.is_empty()
+        and outcome.span.passage.at(fixed) == original.passage.at(fixed)))
+}
