@@ -11,6 +11,7 @@ import ./src/words
 
 pub type Passage = passage.Passage
 pub type Side = passage.Side
+pub type Direction = words.Direction
 pub type Drag = words.Drag
 pub type Words = words.Words
 pub type BadWord = words.BadWord

@@ -1,11 +1,11 @@
 // A text with its spans and links. Every change to them goes through this module.
 
-part links, merging, placing, resizing, trimming
+part links, merging, placing, resizing, stepping, trimming
 
 import ./marks { Marks, SpanId }
 import ./passage { Passage, Side }
 import ./rules { Mark, Rules, conflicts_are_mutual }
-import ./words { Drag, Words }
+import ./words { Direction, Drag, Words }
 
 // A mark that's in a document.
 pub data Span { id: SpanId, label: Text, passage: Passage }
@@ -16,6 +16,7 @@ pub type Refusal =
   | off_boundary
   | conflict(List<SpanId>)  // The spans that are in the way, in reading order.
   | no_such_span(SpanId)
+  | edge_of_text
   | self_link
   | out_of_ids
 
@@ -27,6 +28,7 @@ Refusal is Shown {
       :conflict(ids) =>
         "the rules don't allow that overlap with {ids.size.with_noun("span", "spans")}"
       :no_such_span(id) => "there's no span {Int(id)}"
+      :edge_of_text => "there are no more words that way"
       :self_link => "a span can't be linked to itself"
       :out_of_ids => "the document has no span ids left"
     }

@@ -16,6 +16,13 @@ pub fn Passage.at(self, side: Side) -> Int {
   }
 }
 
+internal fn Passage.with_side(self, side: Side, offset: Int) -> Passage {
+  match side {
+    :start => Passage { ..self, start: offset }
+    :end => Passage { ..self, end: offset }
+  }
+}
+
 // Passages that only touch don't overlap.
 pub fn Passage.overlaps(self, other: Passage) -> Bool { @start < other.end and other.start < @end }
 

@@ -1,11 +1,14 @@
 // The text and its words, which decide where a span may start and end.
 
 import unicode
-import ./passage { Passage }
+import ./passage { Passage, Side }
 
 // A selection, as the caret offsets where it began and where it stopped. It may run backward, or
 // past either end of the text.
 pub data Drag { from: Int, to: Int }
+
+// Toward the start of the text or toward its end, whichever way the script runs on screen.
+pub type Direction = earlier | later
 
 // The word at this index is empty, isn't made of whole characters of the text, or starts before the
 // previous one ends.
@@ -93,6 +96,20 @@ pub fn Words.snap(self, drag: Drag) -> Passage? {
 
   word = try @list[..@list.partition_point(word => word.start <= drag.from)].last()
   if drag.from <= word.end { word } else { none }
+}
+
+// Returns the nearest offset in that direction where this side of a span may be.
+internal fn Words.next_boundary(self, side: Side, offset: Int, direction: Direction) -> Int? {
+  claim if result is some(next) {
+    any word in @list { word.at(side) == next }
+  }
+
+  index = match direction {
+    :earlier => @list.partition_point(word => word.at(side) < offset) - 1
+    :later => @list.partition_point(word => word.at(side) <= offset)
+  }
+
+  (try @list.get(index)).at(side)
 }
 
 // Returns the words that overlap a passage.

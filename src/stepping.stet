@@ -1,0 +1,88 @@
+// Moving one end of a span from the keyboard.
+
+part of document
+
+// Moves one end of a span to the nearest place in that direction that the rules allow. That's
+// usually one word away, but a quote that can't end halfway through a name steps over all of it.
+// There's never anything to trim, so `on_conflict` only says whether to merge.
+pub fn Document.step(
+  edit self,
+  id: SpanId,
+  side: Side,
+  direction: Direction,
+  on_conflict: OnConflict = :refuse,
+) -> Outcome fails Refusal {
+  claim if fails { identical(self, old self) }
+  claim if succeeds { is_resize(old self, self, id, side, on_conflict, result) }
+
+  current = @existing(id).passage
+  one_word = @moved(current, side, direction) else {
+    fail if grows(side, direction) { Refusal.edge_of_text } else { Refusal.no_words }
+  }
+
+  request = @resize_request(id, side, one_word, on_conflict)
+
+  // If there's no such place, the refusal names the spans that block the first word.
+  passage = @nearest_fit(request, current, direction) else one_word
+  @carry_out(@merged(request, passage), id, passage)
+}
+
+table grows(side: Side, direction: Direction) -> Bool {
+  :start | :earlier => true
+  :start | :later   => false
+  :end   | :earlier => false
+  :end   | :later   => true
+}
+
+// Moves one side by a word, unless that would leave the text or leave no words.
+fn Document.moved(self, passage: Passage, side: Side, direction: Direction) -> Passage? {
+  proved require @words.is_whole_words(passage)
+
+  claim if result is some(next) {
+    @words.is_whole_words(next) and next.at(side.opposite()) == passage.at(side.opposite())
+  }
+
+  next = passage.with_side(side, try @words.next_boundary(side, passage.at(side), direction))
+  if next.start < next.end { next } else { none }
+}
+
+fn Document.nearest_fit(
+  self,
+  request: Request,
+  current: Passage,
+  direction: Direction,
+) -> Passage? {
+  proved require @words.is_whole_words(current)
+
+  claim if result is some(fit) {
+    @words.is_whole_words(fit) and fit.at(request.anchor) == current.at(request.anchor)
+  }
+
+  side = request.anchor.opposite()
+  var previous = current
+  loop {
+    invariant @words.is_whole_words(previous)
+    invariant previous.at(request.anchor) == current.at(request.anchor)
+
+    candidate = try @moved(previous, side, direction)
+    mark = Mark { label: request.mark.label, passage: candidate }
+
+    // Only a span that reaches the moving end can be in the way.
+    near = edge(previous, side).joined(edge(candidate, side))
+    in_the_way = @neighbors(request, near).filter(id => @rules.conflict(mark, @marks.by_id[id]))
+    if in_the_way.is_empty() { return candidate }
+    if grows(side, direction) and not in_the_way.all(id => @can_outgrow(request, candidate, id)) {
+      return none
+    }
+
+    previous = candidate
+  }
+}
+
+// The first or last byte of a passage.
+fn edge(passage: Passage, side: Side) -> Passage {
+  match side {
+    :start => Passage { ..passage, end: passage.start + 1 }
+    :end => Passage { ..passage, start: passage.end - 1 }
+  }
+}
