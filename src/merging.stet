@@ -6,9 +6,12 @@ part of document
 type Plan { mark: Mark, absorbed: Set<SpanId> }
 
 // Puts the request's label on a passage. If the request merges, the passage grows over the spans
-// that it absorbs.
-fn Document.merged(self, request: Request, passage: Passage) -> Plan {
+// that it absorbs. Those that it absorbed before a trim stay absorbed, if it still covers them.
+fn Document.merged(self, request: Request, passage: Passage, before_trim: [SpanId] = []) -> Plan {
   proved require @words.is_whole_words(passage)
+  proved require every id in before_trim {
+    @marks.by_id.get(id) is some(other) and other.label == request.mark.label
+  }
 
   claim @is_sound(result) and result.mark.label == request.mark.label
   claim request.merges or (result.absorbed.is_empty() and result.mark.passage == passage)
@@ -16,6 +19,7 @@ fn Document.merged(self, request: Request, passage: Passage) -> Plan {
   label = request.mark.label
   var plan = Plan { mark: Mark { label, passage }, absorbed: Set() }
   if not request.merges { return plan }
+  plan.absorbed = Set.of(before_trim.filter(id => passage.contains(@marks.by_id[id].passage)))
 
   // Where a label nests in itself, growing can bring the mark into conflict with another span.
   loop {

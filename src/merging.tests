@@ -69,3 +69,11 @@ test "links follow their spans into a merge" {
     Link { from: person, kind: "regrets", to: a },
   ]
 }
+
+test "a span that a mark grew over is absorbed, even if it could now nest in the mark" {
+  var document = sample()
+  put(edit document, "Phrase", "a b")
+  put(edit document, "Place", "e")
+  _ = document.mark("Phrase", over(document, each("b c d", "b c d e")), :merge_and_trim)
+  expect summary(document) == "Phrase(a b c d) Place(e)"
+}

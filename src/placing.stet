@@ -72,7 +72,7 @@ fn Document.plan(self, request: Request) -> Plan {
   plan = @merged(request, request.mark.passage)
   if not request.trims { return plan }
   trimmed = @trimmed(Request { ..request, mark: plan.mark }) else return plan
-  @merged(request, trimmed)
+  @merged(request, trimmed, plan.absorbed.keys())
 }
 
 // Gives a plan's mark to an existing span, which takes over from the others that the plan absorbs.

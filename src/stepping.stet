@@ -21,8 +21,12 @@ pub fn Document.step(
   }
 
   request = @resize_request(id, side, one_word, on_conflict)
+  short_step = @merged(request, one_word)
+  if @conflicts(short_step.mark, short_step.absorbed).all(other => other == id) {
+    return @carry_out(short_step, id, one_word)
+  }
 
-  // If there's no such place, the refusal names the spans that block the first word.
+  // If there's no place further on either, the refusal names the spans that block the first word.
   passage = @nearest_fit(request, current, direction) else one_word
   @carry_out(@merged(request, passage), id, passage)
 }

@@ -1,4 +1,5 @@
-import ./samples { put, sample, summary }
+import ./document { Document }
+import ./samples { put, sample, sample_rules, summary }
 
 test "either end steps by a word, either way" {
   var document = sample()
@@ -56,4 +57,25 @@ test "a step may merge with the next span of its label" {
   expect document.step(quote, :end, :later) fails :conflict([next])
   expect document.step(quote, :end, :later, :merge).merged == [next]
   expect summary(document) == "Quote(a b c d)"
+}
+
+test "a step merges if that makes one word fit, and doesn't look further" {
+  var rules = sample_rules()
+  rules.set("Person", :nested, "Phrase")
+  var document = Document.new(sample().words, rules)
+  phrase = put(edit document, "Phrase", "a")
+  put(edit document, "Phrase", "b c")
+  put(edit document, "Person", "b c")
+  _ = document.step(phrase, :end, :later, :merge)
+  expect summary(document) == "Phrase(a b c) Person(b c)"
+}
+
+test "a step may leave a span that it was nested in, by merging with one around both" {
+  var rules = sample_rules()
+  rules.set("Person", :nested, "Phrase")
+  var document = Document.new(sample().words, rules)
+  put(edit document, "Phrase", "a b c")
+  put(edit document, "Person", "b c")
+  _ = document.step(put(edit document, "Phrase", "c"), :end, :later, :merge)
+  expect summary(document) == "Phrase(a b c d) Person(b c)"
 }
