@@ -28,3 +28,11 @@ pub type Link = document.Link
 pub type OnConflict = document.OnConflict
 pub type Outcome = document.Outcome
 pub type Refusal = document.Refusal
+
+pub type Line = document.Line
+pub type TextBox = document.TextBox
+pub type Height = document.Height
+pub type BadBox = document.BadBox
+pub type Layout = document.Layout
+pub type Row = document.Row
+pub type Bar = document.Bar

@@ -133,7 +133,7 @@ internal fn Marks.overlapping(self, passage: Passage) -> List<SpanId> {
 internal fn Marks.all(self) -> List<SpanId> { @by_id.keys().sorted_by(id => @reading_order(id)) }
 
 // Of two marks that start together the longer comes first, so a mark precedes those inside it.
-fn Marks.reading_order(self, id: SpanId) -> (Int, Int, SpanId) {
+internal fn Marks.reading_order(self, id: SpanId) -> (Int, Int, SpanId) {
   passage = @by_id[id].passage
   (passage.start, -passage.end, id)
 }

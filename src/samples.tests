@@ -1,6 +1,6 @@
 // A small document, and ways to name its passages by their text.
 
-import ./document { Document }
+import ./document { Document, Line, TextBox }
 import ./marks { SpanId }
 import ./passage { Passage }
 import ./rules { Mark, Rules }
@@ -37,4 +37,16 @@ pub fn put(edit document: Document, label: Str, phrase: Str) -> ignorable SpanId
 // Lists the spans, as in "Quote(a b) Person(b)".
 pub fn summary(document: Document) -> Text {
   document.spans().map(span => "{span.label}({document.phrase(span.id) else "?"})").join(" ")
+}
+
+// Wraps the text after every few words. A byte is 10 wide, and a line is 20 high.
+pub fn wrapped(document: Document, words_per_line: Int) -> List<Line> {
+  document.words.list.chunks(words_per_line).map(words => {
+    margin = words[0].start
+    boxes = words.map(passage => {
+      TextBox { passage, left: (passage.start - margin) * 10, right: (passage.end - margin) * 10 }
+    })
+
+    Line { height: 20, boxes }
+  })
 }

@@ -1,0 +1,144 @@
+// Drawing spans as bars, stacked in lanes under each line of the text.
+
+part of document
+
+// Where a piece of the text is drawn on its line. It's usually a word, or the part of one that
+// fits.
+pub data TextBox { passage: Passage, left: Int, right: Int }
+
+pub type Height = Int where 0 < it < 1 << 32
+
+// One line of the wrapped text. Its boxes may be in any order.
+pub data Line { height: Height, boxes: List<TextBox> }
+
+// This box has no text, reaches outside the text, or has its right edge before its left.
+pub data BadBox { line: Int, index: Int }
+
+BadBox is Shown {
+  fn text(self) -> Text {
+    "box {@index} of line {@line} is backward, or isn't a part of the text"
+  }
+}
+
+// The part of a span that's on one line. `has_start` and `has_end` say whether the span's own ends
+// are in this bar, where they can be given handles.
+pub data Bar { span: Span, left: Int, right: Int, has_start: Bool, has_end: Bool }
+
+// A line, and the lanes under it. Lane 0 is nearest the text, and its bars go from left to right.
+pub type Row {
+  pub readonly line: Line,
+  pub readonly top: Int,
+  pub readonly lanes: List<List<Bar>>,
+  lane_height: Height,
+}
+  claim every lane in @lanes { are_apart(lane) }
+
+spec fn are_apart(lane: [Bar]) -> Bool {
+  (every bar in lane { bar.left <= bar.right }) and every j in 0..lane.size {
+    every i in 0..j { lane[i].right <= lane[j].left }
+  }
+}
+
+pub fn Row.lane_top(self, lane: Int) -> Int { @top + @line.height + lane * @lane_height }
+
+pub fn Row.bottom(self) -> Int { @lane_top(@lanes.size) }
+
+// A picture of the document as it was when it was laid out. The rows are stacked from y = 0.
+pub type Layout { pub readonly rows: List<Row> }
+
+// Arranges the bars under these lines, which may be all of the text or just the part on screen.
+pub fn Document.layout(self, lines: [Line], lane_height: Height) -> Layout fails BadBox {
+  var rows = List<Row>(), last_lanes = Map<SpanId, Size>()
+  for number, line in lines {
+    if line.boxes.find_where(box => not @is_drawable(box)) is some(index) {
+      fail BadBox { line: number, index }
+    }
+
+    var row = Row { line, top: rows.last()?.bottom() else 0, lanes: [], lane_height }
+
+    // The spans that carry on from an earlier line go first, so that their lanes are still free.
+    bars = @bars(line).sorted_by(bar => {
+      (not last_lanes.has(bar.span.id), @marks.reading_order(bar.span.id))
+    })
+
+    for bar in bars {
+      last_lanes[bar.span.id] = row.add(bar, last_lanes.get(bar.span.id))
+    }
+
+    rows.push(row)
+  }
+
+  Layout { rows }
+}
+
+fn Document.is_drawable(self, box: TextBox) -> Bool {
+  box.left <= box.right and 0 <= box.passage.start < box.passage.end <= @words.text.size
+}
+
+// Makes a bar for each run of neighboring boxes that a span covers. Where the text changes
+// direction, one span can have several runs on a line.
+fn Document.bars(self, line: Line) -> List<Bar> {
+  var bars = List<Bar>(), open_bars = Map<SpanId, Int>()
+  for box in line.boxes.sorted_by(box => box.left) {
+    var still_open = Map<SpanId, Int>()
+    for id in @marks.overlapping(box.passage) {
+      index = open_bars.get(id) else {
+        bars.push(Bar {
+          span: @span(id),
+          left: box.left,
+          right: box.right,
+          has_start: false,
+          has_end: false,
+        })
+
+        bars.size - 1
+      }
+
+      bars[index].extend(box)
+      still_open[id] = index
+    }
+
+    open_bars = still_open
+  }
+
+  bars
+}
+
+fn Bar.extend(edit self, box: TextBox) {
+  @right = max(@right, box.right)
+  @has_start = @has_start or box.passage.start <= @span.passage.start
+  @has_end = @has_end or @span.passage.end <= box.passage.end
+}
+
+// Puts a bar in its preferred lane if there's room, or else in the first that has room, and returns
+// that lane.
+fn Row.add(edit self, bar: Bar, preferred: Size?) -> Size {
+  require bar.left <= bar.right
+
+  claim @lanes[result].has(bar)
+
+  if preferred is some(lane) {
+    @lanes.grow_to(lane + 1, [])
+    if insert_if_room(edit @lanes[lane], bar) { return lane }
+  }
+
+  for lane in 0..@lanes.size {
+    if insert_if_room(edit @lanes[lane], bar) { return lane }
+  }
+
+  @lanes.push([bar])
+  @lanes.size - 1
+}
+
+fn insert_if_room(edit lane: List<Bar>, bar: Bar) -> Bool {
+  proved require are_apart(lane) and bar.left <= bar.right
+
+  claim are_apart(lane)
+  claim result == every other in old lane { other.right <= bar.left or bar.right <= other.left }
+  claim if result { lane.has(bar) } else { lane == old lane }
+
+  at = lane.partition_point(other => other.right <= bar.left)
+  if at < lane.size and lane[at].left < bar.right { return false }
+  lane.insert(at, bar)
+  true
+}

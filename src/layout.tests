@@ -1,0 +1,108 @@
+import ./document { BadBox, Bar, Document, Layout, Line, TextBox }
+import ./passage { Passage }
+import ./rules { Rules }
+import ./samples { put, sample, wrapped }
+import ./words { Drag }
+
+// Brackets show a span's own ends.
+fn describe(bar: Bar) -> Text {
+  opening = if bar.has_start { "[" } else { "" }
+  closing = if bar.has_end { "]" } else { "" }
+  "{opening}{bar.span.label} {bar.left}-{bar.right}{closing}"
+}
+
+// Describes each row, with "|" between its lanes.
+fn picture(layout: Layout) -> List<Text> {
+  layout.rows.map(row => row.lanes.map(lane => lane.map(describe).join(" ")).join(" | "))
+}
+
+test "bars share a lane where they can, and stack where they can't" {
+  var document = sample("a b c d")
+  put(edit document, "Person", "a")
+  put(edit document, "Quote", "a b c")
+  put(edit document, "Person", "c")
+  put(edit document, "Place", "d")
+  expect picture(document.layout(wrapped(document, 4), 5))
+    == ["[Quote 0-50] [Place 60-70] | [Person 0-10] [Person 40-50]"]
+}
+
+test "a span keeps its lane as it wraps, and each row makes room for its lanes" {
+  var document = sample()
+  put(edit document, "Theme", "a b")
+  put(edit document, "Quote", "b c d e")
+  put(edit document, "Person", "e")
+  layout = document.layout(wrapped(document, 2), 5)
+  expect picture(layout)
+    == ["[Theme 0-30] | [Quote 20-30", " | Quote 0-30", "[Person 0-10] | Quote 0-10]", ""]
+  expect layout.rows.map(row => (row.top, row.lane_top(1), row.bottom()))
+    == [(0, 25, 30), (30, 55, 60), (60, 85, 90), (90, 115, 110)]
+}
+
+test "only the lines on screen have to be laid out" {
+  var document = sample()
+  put(edit document, "Quote", "a b c d e f g")
+  expect picture(document.layout(wrapped(document, 2)[1..2], 5)) == ["Quote 0-30"]
+}
+
+fn box(start: Int, end: Int, left: Int) -> TextBox {
+  TextBox { passage: Passage { start, end }, left, right: left + 10 }
+}
+
+test "a word may be split between lines" {
+  var document = sample("labeling")
+  put(edit document, "Theme", "labeling")
+  lines = [box(0, 5, 0), box(5, 8, 0)].map(piece => Line { height: 20, boxes: [piece] })
+  expect picture(document.layout(lines, 5)) == ["[Theme 0-10", "Theme 0-10]"]
+}
+
+test "in text of mixed directions, a bar isn't drawn under words outside its span" {
+  var document = sample("a B C")
+  put(edit document, "Quote", "a B")
+  line = Line { height: 20, boxes: [box(0, 1, 0), box(2, 3, 40), box(4, 5, 20)] }
+  expect picture(document.layout([line], 5)) == ["[Quote 0-10 Quote 40-50]"]
+}
+
+test "a bad box is refused" {
+  bad = each(box(-1, 1, 0), box(2, 2, 0), box(2, 99, 0), TextBox { ..box(2, 3, 5), right: 4 })
+  expect sample().layout([Line { height: 20, boxes: [box(0, 1, 0), bad] }], 5) fails BadBox {
+    line: 0,
+    index: 1,
+  }
+}
+
+type Offset = Int where 0 <= it < 16
+type LineLength = Int where 1 <= it <= 8
+
+test "each word has one bar for each of its spans, in as few lanes as can be" (
+  drags: List<(Offset, Offset)>,
+  words_per_line: LineLength,
+) {
+  var document = Document.new(sample().words, Rules.new(:overlapping))
+  for at, (from, to) in drags {
+    // A drag that only covers a space makes no span.
+    _ = document.mark("{at}", Drag { from, to }) catch :no_words { continue }
+  }
+
+  var deepest = 0, lanes_used = Set<(Int, Int)>()
+  rows = document.layout(wrapped(document, words_per_line), 5).rows
+  for row in rows {
+    for word in row.line.boxes {
+      var under = List<Int>()
+      for number, lane in row.lanes {
+        bars = lane.filter(bar => bar.left < word.right and word.left < bar.right)
+        expect bars.size <= 1
+        for bar in bars {
+          under.push(Int(bar.span.id))
+          lanes_used.add((Int(bar.span.id), number))
+        }
+      }
+
+      covering = document.spans().filter(span => span.passage.contains(word.passage))
+      expect under.sorted() == covering.map(span => Int(span.id)).sorted()
+      deepest = max(deepest, covering.size)
+    }
+  }
+
+  expect rows.map(row => row.lanes.size).max() == deepest
+  expect lanes_used.size == document.spans().size
+}
