@@ -36,3 +36,4 @@ pub type BadBox = document.BadBox
 pub type Layout = document.Layout
 pub type Row = document.Row
 pub type Bar = document.Bar
+pub type Point = document.Point

@@ -1,6 +1,6 @@
 // A text with its spans and links. Every change to them goes through this module.
 
-part layout, links, merging, placing, resizing, stepping, trimming
+part layout, links, merging, picking, placing, resizing, stepping, trimming
 
 import ./marks { Marks, SpanId }
 import ./passage { Passage, Side }
