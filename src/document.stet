@@ -1,9 +1,9 @@
 // A text with its spans and links. Every change to them goes through this module.
 
-part layout, links, merging, picking, placing, resizing, stepping, trimming
+part layout, links, merging, picking, placing, pointing, resizing, stepping, trimming
 
 import ./marks { Marks, SpanId }
-import ./passage { Passage, Side }
+import ./passage { Passage, Side, is_part_of }
 import ./rules { Mark, Rules, conflicts_are_mutual }
 import ./words { Direction, Drag, Words }
 

@@ -4,14 +4,15 @@ part of document
 
 // Where a piece of the text is drawn on its line. It's usually a word, or the part of one that
 // fits.
-pub data TextBox { passage: Passage, left: Int, right: Int }
+pub data TextBox { passage: Passage, left: Int, right: Int, is_right_to_left: Bool = false }
 
 pub type Height = Int where 0 < it < 1 << 32
 
 // One line of the wrapped text. Its boxes may be in any order.
 pub data Line { height: Height, boxes: List<TextBox> }
 
-// This box has no text, reaches outside the text, or has its right edge before its left.
+// This box has no text, isn't made of whole characters of the text, or has its right edge before
+// its left.
 pub data BadBox { line: Int, index: Int }
 
 BadBox is Shown {
@@ -44,7 +45,7 @@ pub fn Row.lane_top(self, lane: Int) -> Int { @top + @line.height + lane * @lane
 pub fn Row.bottom(self) -> Int { @lane_top(@lanes.size) }
 
 // A picture of the document as it was when it was laid out. The rows are stacked from y = 0.
-pub type Layout { pub readonly rows: List<Row> }
+pub type Layout { pub readonly rows: List<Row>, text: Text }
 
 // Arranges the bars under these lines, which may be all of the text or just the part on screen.
 pub fn Document.layout(self, lines: [Line], lane_height: Height) -> Layout fails BadBox {
@@ -68,11 +69,11 @@ pub fn Document.layout(self, lines: [Line], lane_height: Height) -> Layout fails
     rows.push(row)
   }
 
-  Layout { rows }
+  Layout { rows, text: @words.text }
 }
 
 fn Document.is_drawable(self, box: TextBox) -> Bool {
-  box.left <= box.right and 0 <= box.passage.start < box.passage.end <= @words.text.size
+  box.left <= box.right and is_part_of(@words.text, box.passage)
 }
 
 // Makes a bar for each run of neighboring boxes that a span covers. Where the text changes

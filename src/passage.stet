@@ -35,3 +35,10 @@ pub fn Passage.contains(self, other: Passage) -> Bool {
 pub fn Passage.joined(self, other: Passage) -> Passage {
   Passage { start: min(@start, other.start), end: max(@end, other.end) }
 }
+
+// Whether a passage is one or more whole characters of a text.
+internal fn is_part_of(text: Str, passage: Passage) -> Bool {
+  0 <= passage.start < passage.end <= text.size
+    and text.is_boundary(passage.start)
+    and text.is_boundary(passage.end)
+}

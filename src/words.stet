@@ -1,7 +1,7 @@
 // The text and its words, which decide where a span may start and end.
 
 import unicode
-import ./passage { Passage, Side }
+import ./passage { Passage, Side, is_part_of }
 
 // A selection, as the caret offsets where it began and where it stopped. It may run backward, or
 // past either end of the text.
@@ -41,8 +41,7 @@ pub fn Words.new(take text: Text, take list: List<Passage>) -> Words fails BadWo
       every i in 0..j { list[i].end <= list[j].start }
     }
 
-    if not previous_end <= word.start < word.end <= text.size { fail BadWord { index } }
-    if not (text.is_boundary(word.start) and text.is_boundary(word.end)) { fail BadWord { index } }
+    if word.start < previous_end or not is_part_of(text, word) { fail BadWord { index } }
     previous_end = word.end
   }
 
