@@ -27,6 +27,7 @@ pub type SpanId = marks.SpanId
 pub type Link = document.Link
 pub type OnConflict = document.OnConflict
 pub type Outcome = document.Outcome
+pub type Suggestion = document.Suggestion
 pub type Refusal = document.Refusal
 
 pub type Line = document.Line

@@ -1,6 +1,6 @@
 // A text with its spans and links. Every change to them goes through this module.
 
-part layout, links, merging, picking, placing, pointing, resizing, stepping, trimming
+part layout, links, merging, picking, placing, pointing, resizing, stepping, suggesting, trimming
 
 import ./marks { Marks, SpanId }
 import ./passage { Passage, Side, is_part_of }

@@ -1,0 +1,90 @@
+// Suggesting a span's label for the same phrase elsewhere. Suggestions are worked out when they're
+// asked for and never stored, so they can't affect anything.
+
+part of document
+
+// A mark that could be added, since `source` has the same label on the same phrase.
+pub data Suggestion { mark: Mark, source: SpanId }
+
+// Phrases are looked up by this many of their first bytes.
+const prefix_size = 8
+
+// Returns the suggestions that come from one span, in reading order.
+pub fn Document.suggestions_from(self, id: SpanId) -> List<Suggestion> fails Refusal {
+  claim if succeeds {
+    every suggestion in result { @is_fair(suggestion) }
+  }
+
+  _ = @existing(id)
+  @suggest([id])
+}
+
+// Returns the suggestions from every span, in reading order. If several spans would suggest the
+// same mark, its source is the first of them.
+pub fn Document.suggestions(self) -> List<Suggestion> {
+  claim every suggestion in result { @is_fair(suggestion) }
+
+  var sources = Map<(Text, Text), SpanId>()
+  for id in @marks.all() {
+    mark = @marks.by_id[id]
+    _ = sources.get_or_insert((mark.label, @words.text[mark.passage.start..mark.passage.end]), id)
+  }
+
+  @suggest(sources.values())
+}
+
+// Makes a suggestion a span. It's checked again, since the document may have changed, and since
+// two suggestions may conflict with each other.
+pub fn Document.accept(edit self, suggestion: Suggestion) -> Span fails Refusal {
+  claim if (old self).is_fair(suggestion) and old @next_id < Int.max_value() { succeeds }
+
+  @add(suggestion.mark)
+}
+
+// Finds all the sources' phrases in one pass over the words.
+fn Document.suggest(self, sources: [SpanId]) -> List<Suggestion> {
+  claim every suggestion in result { @is_fair(suggestion) }
+
+  by_prefix =
+    sources.group_by(id => @bytes_of(@marks.by_id[id].passage).first_items(prefix_size).list())
+  prefix_sizes = Set.of(by_prefix.map((prefix, _) => prefix.size))
+  var found = List<Suggestion>()
+  for word in @words.list {
+    for size in prefix_sizes {
+      prefix = @words.text.bytes.slice(word.start, word.start + size) else continue
+      for source in by_prefix.get(prefix) else continue {
+        if @suggestion_at(word.start, source) is some(suggestion) { found.push(suggestion) }
+      }
+    }
+  }
+
+  found.sorted_by(item => (item.mark.passage.start, -item.mark.passage.end, item.source))
+}
+
+fn Document.suggestion_at(self, start: Int, source: SpanId) -> Suggestion? {
+  claim if result is some(suggestion) { @is_fair(suggestion) }
+
+  original = @marks.by_id[source]
+  phrase = @bytes_of(original.passage)
+  passage = Passage { start, end: start + phrase.size }
+  if passage.end > @words.text.size or @bytes_of(passage) != phrase { return none }
+  if not @words.allows(passage) { return none }
+
+  mark = Mark { label: original.label, passage }
+  if @conflicts(mark, Set()).is_empty() { Suggestion { mark, source } } else { none }
+}
+
+fn Document.bytes_of(self, passage: Passage) -> [u8] {
+  @words.text.bytes[passage.start..passage.end]
+}
+
+// The suggestion repeats its source's label and phrase, on whole words where the rules allow it.
+spec fn Document.is_fair(self, suggestion: Suggestion) -> Bool {
+  mark = suggestion.mark
+  source = @marks.by_id.get(suggestion.source) else return false
+  text = @words.text.bytes
+  @words.is_whole_words(mark.passage)
+    and mark.label == source.label
+    and text[mark.passage.start..mark.passage.end] == text[source.passage.start..source.passage.end]
+    and every _, other in @marks.by_id { not @rules.conflict(mark, other) }
+}
