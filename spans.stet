@@ -38,3 +38,6 @@ pub type Layout = document.Layout
 pub type Row = document.Row
 pub type Bar = document.Bar
 pub type Point = document.Point
+
+pub type Saved = document.Saved
+pub type RestoreError = document.RestoreError

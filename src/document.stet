@@ -1,7 +1,19 @@
 // A text with its spans and links. Every change to them goes through this module.
 
-part layout, links, merging, picking, placing, pointing, resizing, stepping, suggesting, trimming
+part layout
+part links
+part merging
+part picking
+part placing
+part pointing
+part resizing
+part saving
+part stepping
+part suggesting
+part trimming
 
+import crc
+import json { Json }
 import ./marks { Marks, SpanId }
 import ./passage { Passage, Side, is_part_of }
 import ./rules { Mark, Rules, conflicts_are_mutual }
