@@ -94,7 +94,8 @@ fn Document.carry_out(edit self, plan: Plan, id: SpanId, wanted: Passage) -> Out
   @refuse_conflicts(plan.mark, replaced)
 
   merged = plan.absorbed.keys().filter(other => other != id)
-  dropped_links = redirect_links(edit @link_set, replaced, id)
+  var dropped_links = List<Link>()
+  if not merged.is_empty() { dropped_links = redirect_links(edit @link_set, replaced, id) }
   prove every other: SpanId { replaced.has(other) == (other == id or merged.has(other)) }
   @marks.remove_all(merged)
   prove every other_id, other in @marks.by_id {
