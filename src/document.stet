@@ -75,7 +75,14 @@ pub fn Document.get(self, id: SpanId) -> Span? {
 }
 
 // Returns the spans in reading order, with each before those that lie inside it.
-pub fn Document.spans(self) -> List<Span> { @marks.all().map(id => @span(id)) }
+pub fn Document.spans(self) -> List<Span> {
+  claim every span in result { @get(span.id) == span }
+  claim every id, _ in @marks.by_id {
+    any span in result { span.id == id }
+  }
+
+  @marks.all().map(id => @span(id))
+}
 
 // Returns the spans that share text with a passage, in reading order.
 pub fn Document.overlapping(self, passage: Passage) -> List<Span> {
@@ -177,9 +184,11 @@ fn Document.existing(self, id: SpanId) -> read Mark fails Refusal {
 fn Document.span(self, id: SpanId) -> Span { @get(id) else panic("the id is in use") }
 
 spec fn Document.has_room_for(self, mark: Mark) -> Bool {
-  @words.is_whole_words(mark.passage)
-    and @next_id < Int.max_value()
-    and every _, other in @marks.by_id { not @rules.conflict(mark, other) }
+  @words.is_whole_words(mark.passage) and @is_clear(mark) and @next_id < Int.max_value()
+}
+
+spec fn Document.is_clear(self, mark: Mark) -> Bool {
+  every _, other in @marks.by_id { not @rules.conflict(mark, other) }
 }
 
 spec fn keeps_other_spans(before: Document, after: Document, changed: SpanId) -> Bool {

@@ -15,6 +15,9 @@ fn Document.merged(self, request: Request, passage: Passage, before_trim: [SpanI
 
   claim @is_sound(result) and result.mark.label == request.mark.label
   claim request.merges or (result.absorbed.is_empty() and result.mark.passage == passage)
+  claim if before_trim.is_empty() and @is_clear(Mark { label: request.mark.label, passage }) {
+    result.mark.passage == passage and result.absorbed.is_empty()
+  }
 
   label = request.mark.label
   var plan = Plan { mark: Mark { label, passage }, absorbed: Set() }
@@ -24,6 +27,9 @@ fn Document.merged(self, request: Request, passage: Passage, before_trim: [SpanI
   // Where a label nests in itself, growing can bring the mark into conflict with another span.
   loop {
     invariant @is_sound(plan) and plan.mark.label == label
+    invariant if before_trim.is_empty() and @is_clear(Mark { label, passage }) {
+      plan.mark.passage == passage and plan.absorbed.is_empty()
+    }
 
     more = @conflicts(plan.mark, plan.absorbed)
       .filter(id => id != request.resized and @marks.by_id[id].label == label)

@@ -43,7 +43,16 @@ pub fn Document.mark(
     on_conflict.merges and before.label == label and result.span.passage.contains(before.passage)
   }
 
-  claim if succeeds and not on_conflict.merges { result.merged.is_empty() }
+  claim if succeeds and not on_conflict.merges {
+    result.merged.is_empty()
+      and @words.snap(drag) is some(dragged)
+      and dragged.contains(result.span.passage)
+  }
+
+  claim if (old self).words.snap(drag) is some(dragged)
+      and (old self).has_room_for(Mark { label, passage: dragged }) {
+    succeeds and result.span.passage == dragged and result.merged.is_empty()
+  }
 
   passage = @words.snap(drag) else fail :no_words
   anchor: Side = if drag.from <= drag.to { :start } else { :end }
@@ -63,6 +72,7 @@ fn Document.plan(self, request: Request) -> Plan {
 
   claim @is_sound(result) and result.mark.label == request.mark.label
   claim request.merges or result.absorbed.is_empty()
+  claim if @is_clear(request.mark) { result.mark == request.mark and result.absorbed.is_empty() }
   claim request.merges or request.mark.passage.contains(result.mark.passage)
   claim if request.resized is not none and not request.merges {
     result.mark.passage.at(request.anchor) == request.mark.passage.at(request.anchor)

@@ -37,6 +37,7 @@ pub fn Document.suggestions(self) -> List<Suggestion> {
 // two suggestions may conflict with each other.
 pub fn Document.accept(edit self, suggestion: Suggestion) -> Span fails Refusal {
   claim if (old self).is_fair(suggestion) and old @next_id < Int.max_value() { succeeds }
+  claim if fails { identical(self, old self) } else { keeps_other_spans(old self, self, result.id) }
 
   @add(suggestion.mark)
 }
@@ -86,5 +87,5 @@ spec fn Document.is_fair(self, suggestion: Suggestion) -> Bool {
   @words.is_whole_words(mark.passage)
     and mark.label == source.label
     and text[mark.passage.start..mark.passage.end] == text[source.passage.start..source.passage.end]
-    and every _, other in @marks.by_id { not @rules.conflict(mark, other) }
+    and @is_clear(mark)
 }
