@@ -11,6 +11,11 @@ fn word(index: Int) -> Passage {
   Passage { start: index * 50 + 2, end: index * 50 + 40 + index % 2 * 12 }
 }
 
+// The model doesn't take the package's word for what each choice means.
+fn may_merge(on_conflict: OnConflict) -> Bool { on_conflict is :merge | :merge_and_trim }
+
+fn may_trim(on_conflict: OnConflict) -> Bool { on_conflict is :trim | :merge_and_trim }
+
 fn start(edit rng: random.Rng) -> (Document, Model) {
   var rules = Rules.new(), model = Model { relations: Map() }
   for low in 0..label_count {
@@ -35,7 +40,7 @@ fn mark_both(edit rng: random.Rng, edit document: Document, edit model: Model) {
   drag = if anchor == :start { Drag { from: low, to: high } } else { Drag { from: high, to: low } }
 
   item = Item { id: model.next_id, label, first, last }
-  expect model.place(item, anchor, on_conflict.merges, on_conflict.trims)
+  expect model.place(item, anchor, may_merge(on_conflict), may_trim(on_conflict))
     == accepts(() => { _ = document.mark("{label}", drag, on_conflict) })
 }
 
@@ -47,16 +52,17 @@ fn change_both(edit rng: random.Rng, edit document: Document, edit model: Model,
     0..=2 => {
       to = rng.below(word_count)
       moved = if side == :start { Item { ..item, first: to } } else { Item { ..item, last: to } }
-      merges = on_conflict.merges and not item.first <= to <= item.last
+      merges = may_merge(on_conflict) and not item.first <= to <= item.last
       anchor: Side = if side == :start { :end } else { :start }
-      expect (moved.first <= moved.last and model.place(moved, anchor, merges, on_conflict.trims))
+      expect (moved.first <= moved.last
+          and model.place(moved, anchor, merges, may_trim(on_conflict)))
         == accepts(() => {
           _ = document.resize(id, side, word(to).start + 5, on_conflict)
         })
     }
     3..=5 => {
       is_later = rng.below(2) == 0
-      expect model.step(item, side, if is_later { 1 } else { -1 }, on_conflict.merges)
+      expect model.step(item, side, if is_later { 1 } else { -1 }, may_merge(on_conflict))
         == accepts(() => {
           _ = document.step(id, side, if is_later { :later } else { :earlier }, on_conflict)
         })
