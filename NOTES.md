@@ -14,3 +14,18 @@ SPEC.md is a brief, so these were decided here.
 4. No work is lost: a refused edit changes nothing, and an accepted one changes only the span that it's about and those that it reports as merged.
 5. Two bars in one lane never overlap.
 6. A suggestion counts for nothing until it's accepted, and then it obeys the same rules as any mark.
+
+## Other rules
+- A drag of no length takes the word at its caret, or the later of two that touch. A drag that only covers a gap is refused.
+- An end that's dragged to or past its span's other end is refused, and doesn't flip the span.
+- Spans that only sit side by side don't conflict, so they never merge.
+- A new mark that merges takes the id of the oldest span that it absorbs. A resized span keeps its own.
+- An end that moves inward never merges.
+- A mark that trims to a copy of an existing span is refused, unless it may merge.
+- The rules don't limit links, except that a span can't be linked to itself. A link that's made twice is kept once.
+- Of two stacked spans with the same length, a click picks the newer first.
+- A wrapped span keeps its lane even if the lanes nearer the text are empty. It changes lanes only when another bar has taken its place, which mixed text directions or overlapping boxes can cause.
+- Where a span's words aren't next to each other on a line, as in text of mixed directions, it gets a bar for each run.
+- A line or a lane is from 1 to 2^32 - 1 units high.
+- The package doesn't remember rejected suggestions. An app that hides them keeps its own set.
+- Saved spans are refused on a text whose checksum differs.
