@@ -41,6 +41,13 @@ pub fn Rules.new(default: DefaultRelation = :apart) -> Rules {
 // Sets the rule for two labels, in place of any that they had in either order.
 pub fn Rules.set(edit self, first: Str, relation: Relation, second: Str) {
   claim first == second or @relation(first, second) == relation
+  claim every a: Text {
+    every b: Text {
+      (a == first and b == second)
+        or (a == second and b == first)
+        or @relation(a, b) == (old self).relation(a, b)
+    }
+  }
 
   // A label that may lie inside itself also lies around itself.
   stored: Relation = if first == second and relation is :inside | :around {

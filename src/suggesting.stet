@@ -38,6 +38,7 @@ pub fn Document.suggestions(self) -> List<Suggestion> {
 pub fn Document.accept(edit self, suggestion: Suggestion) -> Span fails Refusal {
   claim if (old self).is_fair(suggestion) and old @next_id < Int.max_value() { succeeds }
   claim if fails { identical(self, old self) } else { keeps_other_spans(old self, self, result.id) }
+  claim identical(@link_set, old @link_set)
 
   @add(suggestion.mark)
 }
