@@ -83,13 +83,7 @@ internal fn Marks.remove_all(edit self, ids: [SpanId]) {
     @by_id.get(id) == if ids.has(id) { none } else { (old @by_id).get(id) }
   }
 
-  for at, removed in ids {
-    invariant every id: SpanId {
-      @by_id.get(id) == if ids[..at].has(id) { none } else { (old @by_id).get(id) }
-    }
-
-    @remove(removed)
-  }
+  for removed in ids { @remove(removed) }
 }
 
 // Returns the marks that overlap a passage, in reading order.

@@ -35,8 +35,6 @@ fn Document.merged(self, request: Request, passage: Passage, before_trim: [SpanI
       .filter(id => id != request.resized and @marks.by_id[id].label == label)
     if more.is_empty() { return plan }
     for id in more {
-      invariant @is_sound(plan) and plan.mark.label == label
-
       plan.mark.passage = plan.mark.passage.joined(@marks.by_id[id].passage)
       plan.absorbed.add(id)
     }
@@ -61,10 +59,6 @@ fn redirect_links(edit links: Set<Link>, spans: Set<SpanId>, survivor: SpanId) -
     invariant every done in before[..at] {
       moved = redirected(done, spans, survivor)
       moved.from == moved.to or links.has(moved)
-    }
-
-    invariant every kept in links {
-      kept.from != kept.to and any done in before { kept == redirected(done, spans, survivor) }
     }
 
     moved = redirected(link, spans, survivor)

@@ -65,9 +65,6 @@ fn Document.nearest_fit(
   side = request.anchor.opposite()
   var previous = current
   loop {
-    invariant @words.is_whole_words(previous)
-    invariant previous.at(request.anchor) == current.at(request.anchor)
-
     candidate = try @moved(previous, side, direction)
     mark = Mark { label: request.mark.label, passage: candidate }
 

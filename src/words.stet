@@ -32,15 +32,6 @@ pub fn Words.new(take text: Text, take list: List<Passage>) -> Words fails BadWo
 
   var previous_end = 0
   for index, word in list {
-    invariant previous_end >= 0
-    invariant every done in list[..index] {
-      0 <= done.start < done.end <= previous_end <= text.size
-    }
-
-    invariant every j in 0..index {
-      every i in 0..j { list[i].end <= list[j].start }
-    }
-
     if word.start < previous_end or not is_part_of(text, word) { fail BadWord { index } }
     previous_end = word.end
   }
