@@ -5,7 +5,7 @@ part of document
 // What people have added to a text. It doesn't hold the text, its words or the rules.
 pub data Saved { text_checksum: u32, spans: List<Span>, links: List<Link>, next_id: Int }
 
-pub Saved is Json
+pub Saved is Json { is_saved = true }
 
 pub type RestoreError =
   | different_text
