@@ -58,7 +58,7 @@ pub type Document {
   claim every id, mark in @marks.by_id {
     every other_id, other in @marks.by_id { id == other_id or not @rules.conflict(mark, other) }
   }
-  claim every id, _ in @marks.by_id { Int(id) < @next_id }
+  claim @next_id >= 1 and every id, _ in @marks.by_id { 1 <= Int(id) < @next_id }
   claim every link in @link_set {
     @marks.by_id.has(link.from) and @marks.by_id.has(link.to) and link.from != link.to
   }
@@ -79,6 +79,10 @@ pub fn Document.spans(self) -> List<Span> {
   claim every span in result { @get(span.id) == span }
   claim every id, _ in @marks.by_id {
     any span in result { span.id == id }
+  }
+
+  claim every j in 0..result.size {
+    every i in 0..j { result[i].id != result[j].id }
   }
 
   @marks.all().map(id => @span(id))

@@ -9,6 +9,7 @@ fn Link.touches(self, id: SpanId) -> Bool { @from == id or @to == id }
 
 // Returns the links in the order they were made.
 pub fn Document.links(self) -> List<Link> {
+  claim every link: Link { result.has(link) == @has_link(link) }
   claim every link in result { @get(link.from) is not none and @get(link.to) is not none }
 
   @link_set.keys()

@@ -25,6 +25,8 @@ RestoreError is Shown {
 }
 
 pub fn Document.save(self) -> Saved {
+  claim @matches(result) and is_restorable(@words, @rules, result)
+
   Saved {
     text_checksum: crc.crc32(0, @words.text),
     spans: @spans(),
@@ -37,12 +39,11 @@ pub fn Document.save(self) -> Saved {
 // have changed since, as long as the spans still obey them.
 pub fn Document.restore(take words: Words, take rules: Rules, saved: Saved) -> Document
     fails RestoreError {
+  claim succeeds == is_restorable(old words, old rules, saved)
   claim if succeeds {
-    every span in saved.spans { result.get(span.id) == span }
-  }
-
-  claim if succeeds {
-    every link in saved.links { result.has_link(link) }
+    result.matches(saved)
+      and identical(result.words, old words)
+      and identical(result.rules, old rules)
   }
 
   if crc.crc32(0, words.text) != saved.text_checksum { fail RestoreError.different_text }
@@ -57,14 +58,19 @@ pub fn Document.restore(take words: Words, take rules: Rules, saved: Saved) -> D
   }
 
   for at, span in saved.spans {
-    invariant every done in saved.spans[..at] { document.get(done.id) == done }
+    invariant document.has_only(saved.spans[..at])
+    invariant are_compatible(old rules, saved.spans[..at])
+    invariant identical(document.words, old words) and identical(document.rules, old rules)
+    invariant document.next_id == saved.next_id and document.link_set.is_empty()
 
     document.restore_span(span)
   }
 
   for at, link in saved.links {
-    invariant every span in saved.spans { document.get(span.id) == span }
-    invariant every done in saved.links[..at] { document.has_link(done) }
+    invariant document.has_only(saved.spans)
+    invariant identical(document.words, old words) and identical(document.rules, old rules)
+    invariant document.next_id == saved.next_id
+    invariant every other: Link { document.has_link(other) == saved.links[..at].has(other) }
 
     document.link(link) catch refusal { fail RestoreError.bad_link(link, refusal) }
   }
@@ -73,6 +79,12 @@ pub fn Document.restore(take words: Words, take rules: Rules, saved: Saved) -> D
 }
 
 fn Document.restore_span(edit self, span: Span) fails RestoreError {
+  claim succeeds
+    == (1 <= Int(span.id) < @next_id
+      and (old self).get(span.id) is none
+      and @words.is_whole_words(span.passage)
+      and (old self).is_clear(span.mark()))
+  claim identical(self, Document { ..old self, marks: @marks })
   claim if succeeds {
     (old self).get(span.id) is none
       and @get(span.id) == span
@@ -86,3 +98,41 @@ fn Document.restore_span(edit self, span: Span) fails RestoreError {
   @refuse_conflicts(mark, Set()) catch refusal { fail :bad_span(span.id, refusal) }
   @marks.put(span.id, mark)
 }
+
+// The document has the saved spans and links and no others, and has used the same ids.
+spec fn Document.matches(self, saved: Saved) -> Bool {
+  @has_only(saved.spans)
+    and (every link: Link { @has_link(link) == saved.links.has(link) })
+    and @next_id == saved.next_id
+}
+
+spec fn Document.has_only(self, spans: [Span]) -> Bool {
+  (every span in spans { @get(span.id) == span }) and every id, _ in @marks.by_id {
+    any span in spans { span.id == id }
+  }
+}
+
+// It was saved for this text, and would make a document that keeps every rule.
+spec fn is_restorable(words: Words, rules: Rules, saved: Saved) -> Bool {
+  saved.text_checksum == crc.crc32(0, words.text)
+    and saved.next_id >= 1
+    and (every span in saved.spans {
+      1 <= Int(span.id) < saved.next_id and words.is_whole_words(span.passage)
+    })
+    and are_compatible(rules, saved.spans)
+    and every link in saved.links {
+      link.from != link.to
+        and (any span in saved.spans { span.id == link.from })
+        and (any span in saved.spans { span.id == link.to })
+    }
+}
+
+spec fn are_compatible(rules: Rules, spans: [Span]) -> Bool {
+  every j in 0..spans.size {
+    every i in 0..j {
+      spans[i].id != spans[j].id and not rules.conflict(spans[j].mark(), spans[i].mark())
+    }
+  }
+}
+
+spec fn Span.mark(self) -> Mark { Mark { label: @label, passage: @passage } }

@@ -4,6 +4,7 @@ import ./marks { SpanId }
 import ./passage { Passage }
 import ./rules { Rules }
 import ./samples { over, put, sample, sample_rules }
+import ./words { Words }
 
 // Spans 1 and 2 are linked, and span 3 has been removed.
 fn worked_on() -> Document {
@@ -20,6 +21,26 @@ test "spans and links come back through JSON, and old ids stay used" {
   var document = restored(json.decode<Saved>(json.encode(worked_on().save())))
   expect document.spans() == worked_on().spans() and document.links() == worked_on().links()
   expect put(edit document, "Place", "h") == SpanId(4)
+}
+
+type Few = Int where 0 <= it < 4
+
+test "any labels and links come back through JSON, in order" (
+  labels: List<Text>,
+  links: List<(Few, Text, Few)>,
+) {
+  var document = Document.new(sample().words, Rules.new(:overlapping))
+  for at, label in Set.of(labels).keys() {
+    put(edit document, label, ["c d", "a b c", "h"][at % 3])
+  }
+
+  for (from, kind, to) in links {
+    document.link(Link { from: SpanId(from + 1), kind, to: SpanId(to + 1) }) catch _ { continue }
+  }
+
+  saved = json.decode<Saved>(json.encode(document.save()))
+  again = Document.restore(document.words, document.rules, saved)
+  expect again.spans() == document.spans() and again.links() == document.links()
 }
 
 test "the saved format stays readable" {
@@ -41,6 +62,18 @@ test "the rules can change only to ones that the spans obey" {
   expect Document.restore(sample().words, Rules.new(), saved) fails :bad_span(
     SpanId(2),
     :conflict([SpanId(1)]),
+  )
+}
+
+test "the words can change only to ones that the spans start and end on" {
+  saved = worked_on().save()
+  without_g = Words.split_where(sample().words.text, char => char is ' ' | 'g')
+  expect Document.restore(without_g, sample_rules(), saved).spans() == saved.spans
+
+  without_b = Words.split_where(sample().words.text, char => char is ' ' | 'b')
+  expect Document.restore(without_b, sample_rules(), saved) fails :bad_span(
+    SpanId(2),
+    :off_boundary,
   )
 }
 
@@ -68,4 +101,5 @@ test "a link to a missing span is refused" {
 test "a document that has used its last id refuses new spans" {
   var document = restored(Saved { ..worked_on().save(), next_id: Int.max_value() })
   expect document.mark("Place", over(document, "h")) fails :out_of_ids
+  expect json.decode<Saved>(json.encode(document.save())).next_id == Int.max_value()
 }

@@ -66,7 +66,9 @@ fn main() {
     Document.restore(words, rules, json.decode<Saved>(json.encode(document.save())))
   })
 
-  confirm("nothing is lost", restored.save() == document.save())
+  confirm("every span comes back", restored.spans() == document.spans())
+  confirm("every link comes back", restored.links() == document.links())
+  confirm("every Term is still linked", restored.links_of(part_id).size == term_count)
 
   _ = timed("step a short span", () => document.step(SpanId(2), :end, :later))
   _ = timed("step a span over the whole text", () => document.step(part_id, :end, :earlier))
