@@ -62,9 +62,25 @@ pub type Document {
   claim every link in @link_set {
     @marks.by_id.has(link.from) and @marks.by_id.has(link.to) and link.from != link.to
   }
+  // These cover every edit, including any that's added later.
+  claim every pub method {
+    identical(@words, old @words) and identical(@rules, old @rules)
+  }
+  claim every pub method {
+    every id: SpanId {
+      if (old self).has_used(id) {
+        @has_used(id) and (@get(id) is none or (old self).get(id) is not none)
+      }
+    }
+  }
+
+// Whether the id can't be given to a new span.
+pub spec fn Document.has_used(self, id: SpanId) -> Bool { Int(id) < @next_id }
 
 pub fn Document.new(take words: Words, take rules: Rules) -> Document {
   claim every id: SpanId { result.get(id) is none }
+  claim every link: Link { not result.has_link(link) }
+  claim identical(result.words, old words) and identical(result.rules, old rules)
 
   Document { words, rules, marks: Marks.new(), link_set: Set(), next_id: 1 }
 }
