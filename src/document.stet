@@ -159,7 +159,13 @@ pub fn Document.remove(edit self, id: SpanId) -> ignorable List<Link> fails Refu
   claim if fails { identical(self, old self) }
   claim @get(id) is none and keeps_other_spans(old self, self, id)
   claim every link: Link {
-    @has_link(link) == ((old self).has_link(link) and not link.touches(id))
+    @has_link(link) == ((old self).has_link(link) and link.from != id and link.to != id)
+  }
+
+  claim if succeeds {
+    every link: Link {
+      result.has(link) == ((old self).has_link(link) and not @has_link(link))
+    }
   }
 
   _ = @existing(id)

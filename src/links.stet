@@ -17,6 +17,10 @@ pub fn Document.links(self) -> List<Link> {
 
 // Returns the links that start or end at a span.
 pub fn Document.links_of(self, id: SpanId) -> List<Link> {
+  claim every link: Link {
+    result.has(link) == (@has_link(link) and (link.from == id or link.to == id))
+  }
+
   @link_set.filter_map(link => if link.touches(id) { link } else { none })
 }
 

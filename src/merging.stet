@@ -46,7 +46,12 @@ fn Document.merged(self, request: Request, passage: Passage, before_trim: [SpanI
 fn redirect_links(edit links: Set<Link>, spans: Set<SpanId>, survivor: SpanId) -> List<Link> {
   claim every link in old links {
     moved = redirected(link, spans, survivor)
-    moved.from == moved.to or links.has(moved)
+    if moved.from == moved.to { result.has(link) } else { links.has(moved) }
+  }
+
+  claim every link in result {
+    moved = redirected(link, spans, survivor)
+    (old links).has(link) and moved.from == moved.to
   }
 
   claim every link in links {
@@ -58,7 +63,7 @@ fn redirect_links(edit links: Set<Link>, spans: Set<SpanId>, survivor: SpanId) -
   for at, link in before {
     invariant every done in before[..at] {
       moved = redirected(done, spans, survivor)
-      moved.from == moved.to or links.has(moved)
+      if moved.from == moved.to { dropped.has(done) } else { links.has(moved) }
     }
 
     moved = redirected(link, spans, survivor)

@@ -70,6 +70,22 @@ test "links follow their spans into a merge" {
   ]
 }
 
+test "a merge reports every link that it drops" {
+  var document = sample()
+  a = put(edit document, "Quote", "a")
+  b = put(edit document, "Quote", "b")
+  c = put(edit document, "Quote", "c")
+  between = [
+    Link { from: c, kind: "echoes", to: b },
+    Link { from: a, kind: "echoes", to: b },
+    Link { from: a, kind: "denies", to: b },
+  ]
+  for link in between { document.link(link) }
+
+  expect document.mark("Quote", over(document, "a b c"), :merge).dropped_links == between
+  expect document.links() == []
+}
+
 test "a span that a mark grew over is absorbed, even if it could now nest in the mark" {
   var document = sample()
   put(edit document, "Phrase", "a b")

@@ -137,9 +137,26 @@ spec fn loses_nothing(before: Document, after: Document, outcome: Outcome) -> Bo
     and (every id: SpanId {
       id == span.id or outcome.merged.has(id) or after.get(id) == before.get(id)
     })
-    and every link in before.link_set {
-      from = if outcome.merged.has(link.from) { span.id } else { link.from }
-      to = if outcome.merged.has(link.to) { span.id } else { link.to }
-      from == to or after.has_link(Link { from, kind: link.kind, to })
+    and links_follow(before, after, outcome)
+}
+
+// Each link has moved with its spans, or is reported as dropped because they're now one. No other
+// link is there, and no other is reported.
+spec fn links_follow(before: Document, after: Document, outcome: Outcome) -> Bool {
+  (every link in before.link_set {
+    moved = outcome.moved(link)
+    if moved.from == moved.to { outcome.dropped_links.has(link) } else { after.has_link(moved) }
+  })
+    and (every link in after.link_set {
+      any original in before.link_set { link == outcome.moved(original) }
+    })
+    and every link in outcome.dropped_links {
+      before.has_link(link) and outcome.moved(link).from == outcome.moved(link).to
     }
+}
+
+spec fn Outcome.moved(self, link: Link) -> Link {
+  from = if @merged.has(link.from) { @span.id } else { link.from }
+  to = if @merged.has(link.to) { @span.id } else { link.to }
+  Link { from, kind: link.kind, to }
 }
