@@ -22,6 +22,8 @@ import ./words { Direction, Drag, Words }
 // A mark that's in a document.
 pub data Span { id: SpanId, label: Text, passage: Passage }
 
+spec fn Span.mark(self) -> Mark { Mark { label: @label, passage: @passage } }
+
 // Why an edit was refused. The document is as it was.
 pub type Refusal =
   | no_words
@@ -121,12 +123,7 @@ pub fn Document.phrase(self, id: SpanId) -> Str? {
 pub fn Document.add(edit self, mark: Mark) -> Span fails Refusal {
   claim succeeds == (old self).has_room_for(mark)
   claim if fails { identical(self, old self) }
-  claim if succeeds {
-    (old self).get(result.id) is none
-      and @get(result.id) == Span { id: result.id, label: mark.label, passage: mark.passage }
-      and keeps_other_spans(old self, self, result.id)
-  }
-
+  claim if succeeds { adds_only(old self, self, result) and result.mark() == mark }
   claim identical(@link_set, old @link_set)
 
   if not @words.allows(mark.passage) { fail :off_boundary }
@@ -139,6 +136,9 @@ pub fn Document.add(edit self, mark: Mark) -> Span fails Refusal {
 }
 
 pub fn Document.relabel(edit self, id: SpanId, label: Str) fails Refusal {
+  claim succeeds
+    == ((old self).get(id) is some(span)
+      and (old self).fits(Mark { label, passage: span.passage }, id))
   claim if fails { identical(self, old self) }
   claim if succeeds {
     (old self).get(id) is some(span)
@@ -217,6 +217,17 @@ spec fn Document.is_clear(self, mark: Mark) -> Bool {
   every _, other in @marks.by_id { not @rules.conflict(mark, other) }
 }
 
+// The mark conflicts with no span, apart from any that it would replace.
+spec fn Document.fits(self, mark: Mark, replaced: SpanId?) -> Bool {
+  every id, other in @marks.by_id { id == replaced or not @rules.conflict(mark, other) }
+}
+
 spec fn keeps_other_spans(before: Document, after: Document, changed: SpanId) -> Bool {
   every id: SpanId { id == changed or after.get(id) == before.get(id) }
+}
+
+spec fn adds_only(before: Document, after: Document, span: Span) -> Bool {
+  before.get(span.id) is none
+    and after.get(span.id) == span
+    and keeps_other_spans(before, after, span.id)
 }

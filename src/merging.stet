@@ -15,7 +15,9 @@ fn Document.merged(self, request: Request, passage: Passage, before_trim: [SpanI
 
   claim @is_sound(result) and result.mark.label == request.mark.label
   claim request.merges or (result.absorbed.is_empty() and result.mark.passage == passage)
-  claim if before_trim.is_empty() and @is_clear(Mark { label: request.mark.label, passage }) {
+  claim result.mark.passage.contains(passage)
+  claim if before_trim.is_empty()
+      and @fits(Mark { label: request.mark.label, passage }, request.resized) {
     result.mark.passage == passage and result.absorbed.is_empty()
   }
 
@@ -26,8 +28,8 @@ fn Document.merged(self, request: Request, passage: Passage, before_trim: [SpanI
 
   // Where a label nests in itself, growing can bring the mark into conflict with another span.
   loop {
-    invariant @is_sound(plan) and plan.mark.label == label
-    invariant if before_trim.is_empty() and @is_clear(Mark { label, passage }) {
+    invariant @is_sound(plan) and plan.mark.label == label and plan.mark.passage.contains(passage)
+    invariant if before_trim.is_empty() and @fits(Mark { label, passage }, request.resized) {
       plan.mark.passage == passage and plan.absorbed.is_empty()
     }
 

@@ -43,10 +43,8 @@ pub fn Document.mark(
     on_conflict.merges and before.label == label and result.span.passage.contains(before.passage)
   }
 
-  claim if succeeds and not on_conflict.merges {
-    result.merged.is_empty()
-      and @words.snap(drag) is some(dragged)
-      and dragged.contains(result.span.passage)
+  claim if succeeds {
+    @words.snap(drag) is some(dragged) and changes_only_as_allowed(dragged, on_conflict, result)
   }
 
   claim if (old self).words.snap(drag) is some(dragged)
@@ -72,8 +70,12 @@ fn Document.plan(self, request: Request) -> Plan {
 
   claim @is_sound(result) and result.mark.label == request.mark.label
   claim request.merges or result.absorbed.is_empty()
-  claim if @is_clear(request.mark) { result.mark == request.mark and result.absorbed.is_empty() }
+  claim if @fits(request.mark, request.resized) {
+    result.mark == request.mark and result.absorbed.is_empty()
+  }
+
   claim request.merges or request.mark.passage.contains(result.mark.passage)
+  claim request.trims or result.mark.passage.contains(request.mark.passage)
   claim if request.resized is not none and not request.merges {
     result.mark.passage.at(request.anchor) == request.mark.passage.at(request.anchor)
   }
@@ -89,9 +91,14 @@ fn Document.plan(self, request: Request) -> Plan {
 fn Document.carry_out(edit self, plan: Plan, id: SpanId, wanted: Passage) -> Outcome fails Refusal {
   proved require @is_sound(plan) and @marks.by_id.has(id)
 
+  claim succeeds == every other_id, other in (old self).marks.by_id {
+    other_id == id or plan.absorbed.has(other_id) or not @rules.conflict(plan.mark, other)
+  }
+
   claim if fails { identical(self, old self) }
   claim if succeeds {
     result.span == Span { id, label: plan.mark.label, passage: plan.mark.passage }
+      and result.was_trimmed != plan.mark.passage.contains(wanted)
       and loses_nothing(old self, self, result)
   }
 
@@ -121,6 +128,19 @@ fn Document.carry_out(edit self, plan: Plan, id: SpanId, wanted: Passage) -> Out
     merged,
     dropped_links,
   }
+}
+
+// A span has more than was wanted only by a merge, and less only by a trim, which it reports.
+spec fn changes_only_as_allowed(
+  wanted: Passage,
+  on_conflict: OnConflict,
+  outcome: Outcome,
+) -> Bool {
+  passage = outcome.span.passage
+  (on_conflict is :merge | :merge_and_trim
+      or (wanted.contains(passage) and outcome.merged.is_empty()))
+    and (on_conflict is :trim | :merge_and_trim or passage.contains(wanted))
+    and outcome.was_trimmed != passage.contains(wanted)
 }
 
 // The outcome's span is in the document. Each span that it reports as merged had the same label,

@@ -12,6 +12,14 @@ pub fn Document.resize(
 ) -> Outcome fails Refusal {
   claim if fails { identical(self, old self) }
   claim if succeeds { is_resize(old self, self, id, side, on_conflict, result) }
+  claim if succeeds {
+    (old self).dragged(id, side, to) is some(wanted)
+      and changes_only_as_allowed(wanted, on_conflict, result)
+  }
+
+  claim if (old self).dragged(id, side, to) is some(wanted) and (old self).can_move(id, wanted) {
+    succeeds and result.span.passage == wanted and result.merged.is_empty()
+  }
 
   fixed = @existing(id).passage.at(side.opposite())
   has_crossed = match side {
@@ -42,6 +50,20 @@ fn Document.resize_request(
     trims: on_conflict.trims,
     resized: id,
   }
+}
+
+// The words from a span's other end to an offset, unless the offset has reached that end.
+spec fn Document.dragged(self, id: SpanId, side: Side, to: Int) -> Passage? {
+  passage = (try @get(id)).passage
+  match side {
+    :start => if to < passage.end { @words.snap(Drag { from: passage.end, to }) } else { none }
+    :end => if passage.start < to { @words.snap(Drag { from: passage.start, to }) } else { none }
+  }
+}
+
+// The span would conflict with no other if it were on this passage.
+spec fn Document.can_move(self, id: SpanId, passage: Passage) -> Bool {
+  @get(id) is some(span) and @fits(Mark { label: span.label, passage }, id)
 }
 
 // The span keeps its label, and unless it may merge, its other end and all the other spans stay

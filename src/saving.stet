@@ -85,11 +85,7 @@ fn Document.restore_span(edit self, span: Span) fails RestoreError {
       and @words.is_whole_words(span.passage)
       and (old self).is_clear(span.mark()))
   claim identical(self, Document { ..old self, marks: @marks })
-  claim if succeeds {
-    (old self).get(span.id) is none
-      and @get(span.id) == span
-      and keeps_other_spans(old self, self, span.id)
-  }
+  claim if succeeds { adds_only(old self, self, span) }
 
   if not 1 <= Int(span.id) < @next_id or @marks.by_id.has(span.id) { fail :bad_id(span.id) }
   if not @words.allows(span.passage) { fail :bad_span(span.id, :off_boundary) }
@@ -134,5 +130,3 @@ spec fn are_compatible(rules: Rules, spans: [Span]) -> Bool {
     }
   }
 }
-
-spec fn Span.mark(self) -> Mark { Mark { label: @label, passage: @passage } }

@@ -14,6 +14,17 @@ pub fn Document.step(
 ) -> Outcome fails Refusal {
   claim if fails { identical(self, old self) }
   claim if succeeds { is_resize(old self, self, id, side, on_conflict, result) }
+  claim if succeeds {
+    (old self).get(id) is some(before)
+      and direction.leads(before.passage.at(side), result.span.passage.at(side))
+  }
+
+  claim if succeeds { not result.was_trimmed }
+  claim if (old self).get(id) is some(before)
+      and (old self).moved(before.passage, side, direction) is some(next)
+      and (old self).can_move(id, next) {
+    succeeds and result.span.passage == next and result.merged.is_empty()
+  }
 
   current = @existing(id).passage
   one_word = @moved(current, side, direction) else {
@@ -43,7 +54,17 @@ fn Document.moved(self, passage: Passage, side: Side, direction: Direction) -> P
   proved require @words.is_whole_words(passage)
 
   claim if result is some(next) {
-    @words.is_whole_words(next) and next.at(side.opposite()) == passage.at(side.opposite())
+    @words.is_whole_words(next)
+      and next.at(side.opposite()) == passage.at(side.opposite())
+      and direction.leads(passage.at(side), next.at(side))
+  }
+
+  // It passes over no place where that side could be.
+  claim every word in @words.list {
+    if direction.leads(passage.at(side), word.at(side))
+        and @words.is_whole_words(passage.with_side(side, word.at(side))) {
+      result is some(next) and not direction.leads(word.at(side), next.at(side))
+    }
   }
 
   next = passage.with_side(side, try @words.next_boundary(side, passage.at(side), direction))
@@ -59,12 +80,18 @@ fn Document.nearest_fit(
   proved require @words.is_whole_words(current)
 
   claim if result is some(fit) {
-    @words.is_whole_words(fit) and fit.at(request.anchor) == current.at(request.anchor)
+    @words.is_whole_words(fit)
+      and fit.at(request.anchor) == current.at(request.anchor)
+      and direction.leads(current.at(request.anchor.opposite()), fit.at(request.anchor.opposite()))
   }
 
   side = request.anchor.opposite()
   var previous = current
   loop {
+    invariant @words.is_whole_words(previous)
+      and previous.at(request.anchor) == current.at(request.anchor)
+    invariant not direction.leads(previous.at(side), current.at(side))
+
     candidate = try @moved(previous, side, direction)
     mark = Mark { label: request.mark.label, passage: candidate }
 

@@ -37,7 +37,12 @@ pub fn Document.suggestions(self) -> List<Suggestion> {
 // two suggestions may conflict with each other.
 pub fn Document.accept(edit self, suggestion: Suggestion) -> Span fails Refusal {
   claim if (old self).is_fair(suggestion) and old @next_id < Int.max_value() { succeeds }
-  claim if fails { identical(self, old self) } else { keeps_other_spans(old self, self, result.id) }
+  claim succeeds == (old self).has_room_for(suggestion.mark)
+  claim if fails { identical(self, old self) }
+  claim if succeeds {
+    adds_only(old self, self, result) and result.mark() == suggestion.mark
+  }
+
   claim identical(@link_set, old @link_set)
 
   @add(suggestion.mark)

@@ -18,7 +18,7 @@ fn Document.trimmed(self, request: Request) -> Passage? {
     fit.at(request.anchor) == request.mark.passage.at(request.anchor)
   }
 
-  claim if @is_clear(request.mark) { result == request.mark.passage }
+  claim if @fits(request.mark, request.resized) { result == request.mark.passage }
 
   wanted = request.mark.passage
   if @obstacles(request, wanted, wanted).is_empty() { return wanted }

@@ -10,6 +10,14 @@ pub data Drag { from: Int, to: Int }
 // Toward the start of the text or toward its end, whichever way the script runs on screen.
 pub type Direction = earlier | later
 
+// Whether one offset lies this way from another.
+pub spec fn Direction.leads(self, from: Int, to: Int) -> Bool {
+  match self {
+    :earlier => to < from
+    :later => from < to
+  }
+}
+
 // The word at this index is empty, isn't made of whole characters of the text, or starts before the
 // previous one ends.
 pub data BadWord { index: Int }
@@ -91,7 +99,13 @@ pub fn Words.snap(self, drag: Drag) -> Passage? {
 // Returns the nearest offset in that direction where this side of a span may be.
 internal fn Words.next_boundary(self, side: Side, offset: Int, direction: Direction) -> Int? {
   claim if result is some(next) {
-    any word in @list { word.at(side) == next }
+    direction.leads(offset, next) and any word in @list { word.at(side) == next }
+  }
+
+  claim every word in @list {
+    if direction.leads(offset, word.at(side)) {
+      result is some(next) and not direction.leads(word.at(side), next)
+    }
   }
 
   index = match direction {
