@@ -1,8 +1,11 @@
 // Runs random edits under random rules, on a document and on the model.
 
 import random
-import spans { Document, Drag, Link, OnConflict, Passage, Relation, Rules, Side, SpanId, Words }
-import ./model { Item, Model, word_count }
+import spans {
+  Document, Drag, Link, OnConflict, Outcome, Passage, Refusal, Relation, Rules, Side, Span, SpanId,
+  Words,
+}
+import ./model { Item, Model, Placed, word_count }
 
 const label_count = 3
 
@@ -40,75 +43,113 @@ fn mark_both(edit rng: random.Rng, edit document: Document, edit model: Model) {
   drag = if anchor == :start { Drag { from: low, to: high } } else { Drag { from: high, to: low } }
 
   item = Item { id: model.next_id, label, first, last }
-  expect model.place(item, anchor, may_merge(on_conflict), may_trim(on_conflict))
-    == accepts(() => { _ = document.mark("{label}", drag, on_conflict) })
+  expect_same_outcome(
+    answer(() => document.mark("{label}", drag, on_conflict)),
+    answer(() => model.place(item, anchor, may_merge(on_conflict), may_trim(on_conflict))),
+  )
 }
 
-fn change_both(edit rng: random.Rng, edit document: Document, edit model: Model, item: Item) {
-  id = SpanId(item.id)
+// It's usually the id of a span, but may be one that's gone or hasn't been used yet.
+fn some_id(edit rng: random.Rng, model: Model) -> SpanId {
+  if rng.below(10) > 0 and rng.choice(model.items) is some(item) { return SpanId(item.id) }
+  SpanId(rng.below(model.next_id + 1))
+}
+
+fn change_both(edit rng: random.Rng, edit document: Document, edit model: Model) {
+  id = some_id(edit rng, model)
   on_conflict = OnConflict.all[rng.below(4)]
   side = Side.all[rng.below(2)]
-  match rng.below(10) {
+  match rng.below(8) {
     0..=2 => {
       to = rng.below(word_count)
-      moved = if side == :start { Item { ..item, first: to } } else { Item { ..item, last: to } }
-      merges = may_merge(on_conflict) and not item.first <= to <= item.last
-      anchor: Side = if side == :start { :end } else { :start }
-      expect (moved.first <= moved.last
-          and model.place(moved, anchor, merges, may_trim(on_conflict)))
-        == accepts(() => {
-          _ = document.resize(id, side, word(to).start + 5, on_conflict)
-        })
+      expect_same_outcome(
+        answer(() => document.resize(id, side, word(to).start + 5, on_conflict)),
+        answer(() => model.resize(id, side, to, may_merge(on_conflict), may_trim(on_conflict))),
+      )
     }
     3..=5 => {
       is_later = rng.below(2) == 0
-      expect model.step(item, side, if is_later { 1 } else { -1 }, may_merge(on_conflict))
-        == accepts(() => {
-          _ = document.step(id, side, if is_later { :later } else { :earlier }, on_conflict)
-        })
+      expect_same_outcome(
+        answer(
+          () => document.step(id, side, if is_later { :later } else { :earlier }, on_conflict)
+        ),
+        answer(() => model.step(id, side, if is_later { 1 } else { -1 }, may_merge(on_conflict))),
+      )
     }
     6 => {
       label = rng.below(label_count)
-      expect model.place(Item { ..item, label }, side, false, false)
-        == accepts(() => document.relabel(id, "{label}"))
+      expect refusal_of(() => document.relabel(id, "{label}")) == refusal_of(() => {
+        _ = model.place(Item { ..model.get(id), label }, side, false, false)
+      })
     }
-    7 | 8 => {
-      to = model.items[rng.below(model.items.size)].id
-      if to != item.id { model.links.add((item.id, to)) }
-      expect (to != item.id)
-        == accepts(() => document.link(Link { from: id, kind: "", to: SpanId(to) }))
-    }
-    else => {
-      model.remove(item.id)
-      document.remove(id)
+    else => expect answer(() => document.remove(id)) == answer(() => model.remove(id))
+  }
+}
+
+fn link_both(edit rng: random.Rng, edit document: Document, edit model: Model) {
+  link = Link {
+    from: some_id(edit rng, model),
+    kind: "{rng.below(3)}",
+    to: some_id(edit rng, model),
+  }
+
+  if rng.below(5) > 0 {
+    expect refusal_of(() => document.link(link)) == refusal_of(() => model.link(link))
+    return
+  }
+
+  unwanted = copy rng.choice(model.links + [link]) else panic("there's a choice")
+  document.unlink(unwanted)
+  model.links.retain(other => other != unwanted)
+}
+
+type Answer<T> = accepted(T) | refused(Refusal)
+
+fn answer<T>(change: fn() -> T fails Refusal) -> Answer<T> {
+  :accepted(change() catch refusal { return :refused(refusal) })
+}
+
+fn refusal_of(change: fn() fails Refusal) -> Refusal? {
+  change() catch refusal { return refusal }
+  none
+}
+
+fn span_of(item: Item) -> Span {
+  passage = Passage { start: word(item.first).start, end: word(item.last).end }
+  Span { id: SpanId(item.id), label: "{item.label}", passage }
+}
+
+// The merged spans may be reported in any order.
+fn expect_same_outcome(actual: Answer<Outcome>, expected: Answer<Placed>) {
+  match expected {
+    :refused(refusal) => expect actual == :refused(refusal)
+    :accepted(placed) => {
+      :accepted(outcome) = actual else panic("the model accepts an edit that was refused")
+      expect Outcome { ..outcome, merged: outcome.merged.sorted() } == Outcome {
+        span: span_of(placed.item),
+        was_trimmed: placed.was_trimmed,
+        merged: placed.merged.map(id => SpanId(id)),
+        dropped_links: placed.dropped_links,
+      }
     }
   }
 }
 
-fn accepts(change: fn() fails spans.Refusal) -> Bool {
-  change() catch _ { return false }
-  true
-}
-
 fn expect_same(document: Document, model: Model) {
-  in_order = model.items.sorted_by(item => (item.first, -item.last, item.id))
-  expect document.spans().map(span => (Int(span.id), copy span.label, span.passage))
-    == in_order.map(item => {
-      (item.id, "{item.label}", Passage { start: word(item.first).start, end: word(item.last).end })
-    })
-
-  expect Set.of(document.links().map(link => (Int(link.from), Int(link.to)))) == model.links
+  expect document.spans() == model.in_reading_order().map(span_of)
+  expect document.links() == model.links
+  for span in document.spans() { expect document.links_of(span.id) == model.links_of(span.id) }
 }
 
 test "a document agrees with the model after every edit" (seed: u64) {
   var rng = random.new(seed)
   var (document, model) = start(edit rng)
-  for _ in 0..60 {
-    if model.items.is_empty() or rng.below(3) == 0 {
-      mark_both(edit rng, edit document, edit model)
-    } else {
-      item = model.items[rng.below(model.items.size)]
-      change_both(edit rng, edit document, edit model, item)
+  for _ in 0..100 {
+    match rng.below(20) {
+      0..=4 => mark_both(edit rng, edit document, edit model)
+      5..=12 => change_both(edit rng, edit document, edit model)
+      13..=18 => link_both(edit rng, edit document, edit model)
+      else => document = Document.restore(document.words, document.rules, document.save())
     }
 
     expect_same(document, model)

@@ -1,21 +1,32 @@
 // A slow, plain version of a document's edits, written from README.md. It counts in words, tries
 // every passage and compares every span, and calls nothing of the package's.
 
-import spans { Relation, Side }
+import spans { Link, Refusal, Relation, Side, SpanId }
 
 pub const word_count = 9
 
 // It covers the words from `first` to `last`.
 pub data Item { id: Int, label: Int, first: Int, last: Int }
 
+// What became of an item that was accepted.
+pub data Placed { item: Item, was_trimmed: Bool, merged: List<Int>, dropped_links: List<Link> }
+
 pub data Model {
   relations: Map<(Int, Int), Relation>,  // Keyed by the lower label, and then the higher.
   items: List<Item> = [],
-  links: Set<(Int, Int)> = Set(),
+  links: List<Link> = [],
   next_id: Int = 1,
 }
 
 fn Item.words(self) -> Set<Int> { Set.of(List.filled_by(@last - @first + 1, n => @first + n)) }
+
+pub fn Model.in_reading_order(self) -> List<Item> {
+  @items.sorted_by(item => (item.first, -item.last, item.id))
+}
+
+pub fn Model.get(self, id: SpanId) -> Item fails Refusal {
+  @items.first_where(item => item.id == Int(id)) else fail :no_such_span(id)
+}
 
 fn Model.permits(self, a: Item, b: Item) -> Bool {
   if a.label > b.label { return @permits(b, a) }
@@ -84,19 +95,22 @@ fn Model.trimmed(self, item: Item, anchor: Side, merges: Bool) -> Item? {
   ranked.min_by(entry => entry.0)?.1
 }
 
-// Adds an item whose id is `next_id`, or else changes the one with its id. Returns false to refuse.
-pub fn Model.place(edit self, wanted: Item, anchor: Side, merges: Bool, trims: Bool) -> Bool {
+// Adds an item whose id is `next_id`, or else changes the one with its id.
+pub fn Model.place(edit self, wanted: Item, anchor: Side, merges: Bool, trims: Bool) -> Placed
+    fails Refusal {
   var item = wanted, absorbed = List<Int>()
   if merges { (item, absorbed) = @merged(item, []) }
-  if trims {
-    item = @trimmed(item, anchor, merges) else return false
+  if trims and @trimmed(item, anchor, merges) is some(part) {
+    item = part
     covered = @items.filter(other => absorbed.has(other.id) and item.words().has_all(other.words()))
     if merges {
       (item, absorbed) = @merged(item, covered.map(other => other.id))
     }
   }
 
-  if @items.any(other => not absorbed.has(other.id) and @conflicts(item, other)) { return false }
+  in_the_way =
+    @in_reading_order().filter(other => not absorbed.has(other.id) and @conflicts(item, other))
+  if not in_the_way.is_empty() { fail :conflict(in_the_way.map(other => SpanId(other.id))) }
 
   if item.id == @next_id {
     if absorbed.min() is some(oldest) { item.id = oldest } else { @next_id += 1 }
@@ -104,29 +118,81 @@ pub fn Model.place(edit self, wanted: Item, anchor: Side, merges: Bool, trims: B
 
   @items.retain(other => other.id != item.id and not absorbed.has(other.id))
   @items.push(item)
-  moved = @links.map(((from, to)) => {
-    (if absorbed.has(from) { item.id } else { from }, if absorbed.has(to) { item.id } else { to })
-  })
-
-  @links = Set.of(moved.filter(link => link.0 != link.1))
-  true
-}
-
-pub fn Model.step(edit self, item: Item, side: Side, by: Int, may_merge: Bool) -> Bool {
-  merges = may_merge and (side == :end) == (by > 0)
-  var moved = item
-  loop {
-    is_first_word = moved == item
-    if side == :start { moved.first += by } else { moved.last += by }
-    if not 0 <= moved.first <= moved.last < word_count { return false }
-    if is_first_word and @place(moved, side, merges, false) { return true }
-    if @items.all(other => (merges and other.label == item.label) or not @conflicts(moved, other)) {
-      return @place(moved, side, merges, false)
-    }
+  Placed {
+    item,
+    was_trimmed: not item.words().has_all(wanted.words()),
+    merged: absorbed.filter(id => id != item.id).sorted(),
+    dropped_links: @move_links(absorbed, SpanId(item.id)),
   }
 }
 
-pub fn Model.remove(edit self, id: Int) {
-  @items.retain(item => item.id != id)
-  @links.retain(link => link.0 != id and link.1 != id)
+// Returns the links that would have joined the survivor to itself.
+fn Model.move_links(edit self, absorbed: [Int], survivor: SpanId) -> List<Link> {
+  var dropped = List<Link>()
+  for link in replace(edit @links, []) {
+    from = if absorbed.has(Int(link.from)) { survivor } else { link.from }
+    to = if absorbed.has(Int(link.to)) { survivor } else { link.to }
+    if from == to {
+      dropped.push(link)
+    } else {
+      @links.push_unique(Link { from, kind: link.kind, to })
+    }
+  }
+
+  dropped
+}
+
+// Drags one end to a word.
+pub fn Model.resize(
+  edit self,
+  id: SpanId,
+  side: Side,
+  to: Int,
+  may_merge: Bool,
+  trims: Bool,
+) -> Placed fails Refusal {
+  item = @get(id)
+  moved = if side == :start { Item { ..item, first: to } } else { Item { ..item, last: to } }
+  if moved.first > moved.last { fail :no_words }
+
+  anchor: Side = if side == :start { :end } else { :start }
+  @place(moved, anchor, may_merge and not item.words().has(to), trims)
+}
+
+pub fn Model.step(edit self, id: SpanId, side: Side, by: Int, may_merge: Bool) -> Placed
+    fails Refusal {
+  grows = (side == :end) == (by > 0)
+  merges = may_merge and grows
+  var moved = @get(id), stops = List<Item>()
+  loop {
+    if side == :start { moved.first += by } else { moved.last += by }
+    if not 0 <= moved.first <= moved.last < word_count { break }
+    stops.push(moved)
+  }
+
+  one_word = stops.first() else fail if grows { Refusal.edge_of_text } else { Refusal.no_words }
+  @place(one_word, side, merges, false) catch refusal {
+    further = stops.first_where(stop => {
+      @items.all(other => (merges and other.label == stop.label) or not @conflicts(stop, other))
+    })
+
+    @place(further else fail refusal, side, merges, false)
+  }
+}
+
+pub fn Model.link(edit self, link: Link) fails Refusal {
+  if @get(link.from) == @get(link.to) { fail :self_link }
+  @links.push_unique(link)
+}
+
+pub fn Model.links_of(self, id: SpanId) -> List<Link> {
+  @links.filter(link => link.from == id or link.to == id)
+}
+
+pub fn Model.remove(edit self, id: SpanId) -> List<Link> fails Refusal {
+  removed = @get(id)
+  dropped = @links_of(id)
+  @items.retain(item => item != removed)
+  @links.retain(link => not dropped.has(link))
+  dropped
 }
