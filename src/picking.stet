@@ -32,10 +32,11 @@ fn span_at(lane: [Bar], x: Int) -> Span? {
   lane.first_where(bar => bar.left <= x < bar.right)?.span
 }
 
-// Of two spans with the same length, the newer is on top.
+// Of two spans with the same length, the newer is on top. A span may be listed twice, since its
+// bars can lie over each other where boxes overlap.
 fn next_in_stack(spans: [Span], selected: SpanId?) -> SpanId? {
   stack = spans.sorted_by(span => (span.passage.end - span.passage.start, -Int(span.id)))
   if stack.is_empty() { return none }
-  at = stack.find_where(span => span.id == selected) else return stack[0].id
+  at = stack.find_last_where(span => span.id == selected) else return stack[0].id
   stack[(at + 1) % stack.size].id
 }

@@ -1,6 +1,6 @@
-import ./document { Point }
+import ./document { Line, Point, TextBox }
 import ./marks { SpanId }
-import ./samples { put, sample, wrapped }
+import ./samples { passage_of, put, sample, wrapped }
 
 test "repeated clicks go through a stack from the shortest span, and start over" {
   var document = sample()
@@ -28,6 +28,23 @@ test "the newer of two equal spans is picked first" {
   older = put(edit document, "Quote", "a")
   newer = put(edit document, "Theme", "a")
   expect document.pick(0) == newer and document.pick(0, newer) == older
+}
+
+test "clicks get past a span that has two bars under the pointer" {
+  var document = sample("a B C")
+  theme = put(edit document, "Theme", "a B")
+  quote = put(edit document, "Quote", "a B C")
+
+  // C is drawn between the Theme's words, and all three boxes overlap.
+  boxes = [("a", 0), ("C", 5), ("B", 10)].map(((word, left)) => {
+    TextBox { passage: passage_of(document, word), left, right: left + 20 }
+  })
+
+  layout = document.layout([Line { height: 20, boxes }], 5)
+  point = Point { x: 15, y: 0 }
+  expect layout.pick(point) == theme
+  expect layout.pick(point, theme) == quote
+  expect layout.pick(point, quote) == theme
 }
 
 test "a click on a bar picks that bar's span" {
