@@ -108,6 +108,13 @@ pub fn Document.spans(self) -> List<Span> {
 
 // Returns the spans that share text with a passage, in reading order.
 pub fn Document.overlapping(self, passage: Passage) -> List<Span> {
+  claim every span in result { @get(span.id) == span and span.passage.overlaps(passage) }
+  claim every id, mark in @marks.by_id {
+    if passage.start < passage.end and mark.passage.overlaps(passage) {
+      any span in result { span.id == id }
+    }
+  }
+
   in_text = Passage { start: max(passage.start, 0), end: min(passage.end, @words.text.size) }
   if in_text.start >= in_text.end { return [] }
   @marks.overlapping(in_text).map(id => @span(id))

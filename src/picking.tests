@@ -1,6 +1,8 @@
-import ./document { Line, Point, TextBox }
+import ./document { Document, Line, Point, TextBox }
 import ./marks { SpanId }
+import ./rules { Rules }
 import ./samples { passage_of, put, sample, wrapped }
+import ./words { Drag }
 
 test "repeated clicks go through a stack from the shortest span, and start over" {
   var document = sample()
@@ -21,6 +23,47 @@ test "repeated clicks go through a stack from the shortest span, and start over"
   }
 
   expect document.pick(1) == quote and layout.pick(Point { x: 15, y: 0 }) == quote
+}
+
+test "the shortest span is picked first, wherever it starts and however old it is" {
+  var document = sample()
+  theme = put(edit document, "Theme", "b c")
+  quote = put(edit document, "Quote", each("b c d", "c d e", "a b c"))
+  layout = document.layout(wrapped(document, 8), 5)
+  expect document.pick(4) == theme and document.pick(4, theme) == quote
+  expect layout.pick(Point { x: 45, y: 0 }) == theme
+}
+
+type Offset = Int where 0 <= it < 16
+
+test "clicks visit each span at an offset once, by length, and then start over" (
+  drags: List<(Offset, Offset)>,
+  offset: Offset,
+) {
+  var document = Document.new(sample().words, Rules.new(:overlapping))
+  for at, (from, to) in drags {
+    // A drag that only covers a space makes no span.
+    _ = document.mark("{at}", Drag { from, to }) catch :no_words { continue }
+  }
+
+  var stack = List<SpanId>()
+  for length in 1..16 {
+    for id in reverse 1..drags.size + 1 {
+      passage = document.get(SpanId(id))?.passage else continue
+      if passage.end - passage.start == length and passage.start <= offset < passage.end {
+        stack.push(SpanId(id))
+      }
+    }
+  }
+
+  layout = document.layout(wrapped(document, 8), 5)
+  var selected: SpanId? = none
+  for click in 0..=stack.size {
+    next = if stack.is_empty() { none } else { some(stack[click % stack.size]) }
+    expect document.pick(offset, selected) == next
+    expect layout.pick(Point { x: offset * 10, y: 0 }, selected) == next
+    selected = next
+  }
 }
 
 test "the newer of two equal spans is picked first" {
