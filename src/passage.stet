@@ -31,6 +31,11 @@ pub fn Passage.contains(self, other: Passage) -> Bool {
   @start <= other.start and other.end <= @end
 }
 
+// Whether this comes first in reading order, as the longer does of two that start together.
+pub spec fn Passage.precedes(self, other: Passage) -> Bool {
+  @start < other.start or (@start == other.start and @end > other.end)
+}
+
 // Returns the shortest passage that contains both.
 pub fn Passage.joined(self, other: Passage) -> Passage {
   Passage { start: min(@start, other.start), end: max(@end, other.end) }

@@ -12,8 +12,11 @@ const prefix_size = 8
 // Returns the suggestions that come from one span, in reading order.
 pub fn Document.suggestions_from(self, id: SpanId) -> List<Suggestion> fails Refusal {
   claim if succeeds {
-    every suggestion in result { @is_fair(suggestion) }
+    is_in_reading_order(result)
+      and every suggestion in result { @is_fair(suggestion) and suggestion.source == id }
   }
+
+  claim fails == (@get(id) is none)
 
   _ = @existing(id)
   @suggest([id])
@@ -23,6 +26,7 @@ pub fn Document.suggestions_from(self, id: SpanId) -> List<Suggestion> fails Ref
 // same mark, its source is the first of them.
 pub fn Document.suggestions(self) -> List<Suggestion> {
   claim every suggestion in result { @is_fair(suggestion) }
+  claim is_in_reading_order(result)
 
   var sources = Map<(Text, Text), SpanId>()
   for id in @marks.all() {
@@ -50,7 +54,8 @@ pub fn Document.accept(edit self, suggestion: Suggestion) -> Span fails Refusal 
 
 // Finds all the sources' phrases in one pass over the words.
 fn Document.suggest(self, sources: [SpanId]) -> List<Suggestion> {
-  claim every suggestion in result { @is_fair(suggestion) }
+  claim every suggestion in result { @is_fair(suggestion) and sources.has(suggestion.source) }
+  claim is_in_reading_order(result)
 
   by_prefix =
     sources.group_by(id => @bytes_of(@marks.by_id[id].passage).first_items(prefix_size).list())
@@ -69,7 +74,7 @@ fn Document.suggest(self, sources: [SpanId]) -> List<Suggestion> {
 }
 
 fn Document.suggestion_at(self, start: Int, source: SpanId) -> Suggestion? {
-  claim if result is some(suggestion) { @is_fair(suggestion) }
+  claim if result is some(suggestion) { @is_fair(suggestion) and suggestion.source == source }
 
   original = @marks.by_id[source]
   phrase = @bytes_of(original.passage)
@@ -94,4 +99,12 @@ spec fn Document.is_fair(self, suggestion: Suggestion) -> Bool {
     and mark.label == source.label
     and text[mark.passage.start..mark.passage.end] == text[source.passage.start..source.passage.end]
     and @is_clear(mark)
+}
+
+spec fn is_in_reading_order(suggestions: [Suggestion]) -> Bool {
+  every j in 0..suggestions.size {
+    every i in 0..j {
+      not suggestions[j].mark.passage.precedes(suggestions[i].mark.passage)
+    }
+  }
 }

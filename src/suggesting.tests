@@ -1,9 +1,9 @@
-import ./document { Document, Suggestion }
+import ./document { Document, Span, Suggestion }
 import ./marks { SpanId }
 import ./passage { Passage }
 import ./rules { Mark }
-import ./samples { put, sample, summary, wrapped }
-import ./words { Drag }
+import ./samples { put, sample, sample_rules, summary, wrapped }
+import ./words { Drag, Words }
 
 fn starts(suggestions: [Suggestion]) -> List<Int> {
   suggestions.map(suggestion => suggestion.mark.passage.start)
@@ -23,6 +23,27 @@ test "long phrases that begin alike are told apart" {
   shift = put(edit document, "Theme", "the night shift")
   expect starts(document.suggestions()) == [30, 46]
   expect starts(document.suggestions_from(shift)) == [30]
+}
+
+test "phrases are found among words that touch, and that have wide characters" {
+  // The last word has the phrase in it, but doesn't end where the phrase does.
+  list = [(0, 6), (6, 9), (9, 12), (12, 18), (18, 30)].map(((start, end)) => Passage { start, end })
+  var document = Document.new(Words.new("我们走我们走我们走了", list), sample_rules())
+  put(edit document, "Quote", "我们走")
+  expect starts(document.suggestions()) == [9]
+}
+
+test "a suggestion's source is the first matching span in the text, and not the oldest" {
+  var document = sample("a b a b a b a")
+  ids = [8, 4, 12].map(from => document.mark("Person", Drag { from, to: from }).span.id)
+  expect document.suggestions().map(suggestion => suggestion.source) == [ids[1]]
+}
+
+test "of two suggestions that start together, the longer is listed first" {
+  var document = sample("a b c a b")
+  person = put(edit document, "Person", "a")
+  quote = put(edit document, "Quote", "a b")
+  expect document.suggestions().map(suggestion => suggestion.source) == [quote, person]
 }
 
 test "a suggestion counts for nothing until it's accepted" {
@@ -57,7 +78,31 @@ table label_text(label: Label) -> Str {
   :person => "Person"
 }
 
-test "every repeat that could be added is suggested once" (
+// Tries to add these spans' labels on every passage, and takes the first span that has its phrase.
+fn plain_suggestions(document: Document, sources: [Span]) -> List<Suggestion> {
+  list = document.words.list
+  var found = List<Suggestion>()
+  for at, first in list {
+    for last in reverse list[at..] {
+      var here = List<Suggestion>()
+      for span in sources {
+        if document.words.text[first.start..last.end] != document.phrase(span.id) { continue }
+        var trial = copy document
+        mark = Mark { label: span.label, passage: first.joined(last) }
+        _ = trial.add(mark) catch :conflict(_) { continue }
+        if not here.any(other => other.mark == mark) {
+          here.push(Suggestion { mark, source: span.id })
+        }
+      }
+
+      found.append(here.sorted_by(suggestion => suggestion.source))
+    }
+  }
+
+  found
+}
+
+test "every repeat that could be added is suggested once, in order and from its first source" (
   words: List<Word>,
   marks: List<(Label, u8, Bool)>,
 ) {
@@ -70,19 +115,8 @@ test "every repeat that could be added is suggested once" (
     _ = document.add(Mark { label: label_text(label), passage }) catch :conflict(_) { continue }
   }
 
-  var expected = Set<Mark>()
+  expect document.suggestions() == plain_suggestions(document, document.spans())
   for span in document.spans() {
-    for at, first in list {
-      for last in list[at..] {
-        if document.words.text[first.start..last.end] != document.phrase(span.id) { continue }
-        var trial = copy document
-        mark = Mark { label: span.label, passage: first.joined(last) }
-        _ = trial.add(mark) catch :conflict(_) { continue }
-        expected.add(mark)
-      }
-    }
+    expect document.suggestions_from(span.id) == plain_suggestions(document, [span])
   }
-
-  suggested = document.suggestions().map(suggestion => suggestion.mark)
-  expect Set.of(suggested) == expected and suggested.size == expected.size
 }
