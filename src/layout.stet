@@ -49,8 +49,18 @@ pub type Layout { pub readonly rows: List<Row>, text: Text }
 
 // Arranges the bars under these lines, which may be all of the text or just the part on screen.
 pub fn Document.layout(self, lines: [Line], lane_height: Height) -> Layout fails BadBox {
+  claim succeeds == every line in lines {
+    every box in line.boxes { @is_drawable(box) }
+  }
+
+  claim if succeeds {
+    result.rows.size == lines.size and every at, row in result.rows { @is_drawn(lines[at], row) }
+  }
+
   var rows = List<Row>(), last_lanes = Map<SpanId, Size>()
   for number, line in lines {
+    invariant rows.size == number and every at, row in rows { @is_drawn(lines[at], row) }
+
     if line.boxes.find_where(box => not @is_drawable(box)) is some(index) {
       fail BadBox { line: number, index }
     }
@@ -62,7 +72,10 @@ pub fn Document.layout(self, lines: [Line], lane_height: Height) -> Layout fails
       (not last_lanes.has(bar.span.id), @marks.reading_order(bar.span.id))
     })
 
-    for bar in bars {
+    for at, bar in bars {
+      invariant row.line == line
+      invariant every other: Bar { row.shows(other) == bars[..at].has(other) }
+
       last_lanes[bar.span.id] = row.add(bar, last_lanes.get(bar.span.id))
     }
 
@@ -79,10 +92,31 @@ fn Document.is_drawable(self, box: TextBox) -> Bool {
 // Makes a bar for each run of neighboring boxes that a span covers. Where the text changes
 // direction, one span can have several runs on a line.
 fn Document.bars(self, line: Line) -> List<Bar> {
+  claim every bar in result { @get(bar.span.id) == bar.span }
+  claim every box in line.boxes { @is_underlined(box, result) }
+
   var bars = List<Bar>(), open_bars = Map<SpanId, Int>()
-  for box in line.boxes.sorted_by(box => box.left) {
+  boxes = line.boxes.sorted_by(box => box.left)
+  for at, box in boxes {
+    invariant every bar in bars { @get(bar.span.id) == bar.span }
+    invariant every done in boxes[..at] { @is_underlined(done, bars) }
+    invariant every bar in bars {
+      every later in boxes[at..] { bar.left <= later.left }
+    }
+
+    invariant are_indexed(open_bars, bars)
+
     var still_open = Map<SpanId, Int>()
-    for id in @marks.overlapping(box.passage) {
+    ids = @marks.overlapping(box.passage)
+    for count, id in ids {
+      invariant every bar in bars { @get(bar.span.id) == bar.span and bar.left <= box.left }
+      invariant every done in boxes[..at] { @is_underlined(done, bars) }
+      invariant every done in ids[..count] {
+        any bar in bars { bar.underlines(done, box) }
+      }
+
+      invariant are_indexed(open_bars, bars) and are_indexed(still_open, bars)
+
       index = open_bars.get(id) else {
         bars.push(Bar {
           span: @span(id),
@@ -106,6 +140,8 @@ fn Document.bars(self, line: Line) -> List<Bar> {
 }
 
 fn Bar.extend(edit self, box: TextBox) {
+  claim @span == old @span and @left == old @left and @right >= old @right and @right >= box.right
+
   @right = max(@right, box.right)
   @has_start = @has_start or box.passage.start <= @span.passage.start
   @has_end = @has_end or @span.passage.end <= box.passage.end
@@ -116,7 +152,8 @@ fn Bar.extend(edit self, box: TextBox) {
 fn Row.add(edit self, bar: Bar, preferred: Size?) -> Size {
   require bar.left <= bar.right
 
-  claim @lanes[result].has(bar)
+  claim @lanes[result].has(bar) and @line == old @line
+  claim every other: Bar { @shows(other) == (other == bar or (old self).shows(other)) }
 
   if preferred is some(lane) {
     @lanes.grow_to(lane + 1, [])
@@ -137,9 +174,45 @@ fn insert_if_room(edit lane: List<Bar>, bar: Bar) -> Bool {
   claim are_apart(lane)
   claim result == every other in old lane { other.right <= bar.left or bar.right <= other.left }
   claim if result { lane.has(bar) } else { lane == old lane }
+  claim every other: Bar { other == bar or lane.has(other) == (old lane).has(other) }
 
   at = lane.partition_point(other => other.right <= bar.left)
   if at < lane.size and lane[at].left < bar.right { return false }
   lane.insert(at, bar)
   true
+}
+
+// The row has this line, a bar under each box for every span that's in it, and only spans' bars.
+spec fn Document.is_drawn(self, line: Line, row: Row) -> Bool {
+  row.line == line
+    and (every lane in row.lanes {
+      every bar in lane { @get(bar.span.id) == bar.span }
+    })
+    and every box in line.boxes {
+      every id, mark in @marks.by_id {
+        if mark.passage.overlaps(box.passage) {
+          any bar: Bar { row.shows(bar) and bar.underlines(id, box) }
+        }
+      }
+    }
+}
+
+spec fn Document.is_underlined(self, box: TextBox, bars: [Bar]) -> Bool {
+  every id, mark in @marks.by_id {
+    if mark.passage.overlaps(box.passage) {
+      any bar in bars { bar.underlines(id, box) }
+    }
+  }
+}
+
+spec fn Bar.underlines(self, id: SpanId, box: TextBox) -> Bool {
+  @span.id == id and @left <= box.left and box.right <= @right
+}
+
+spec fn Row.shows(self, bar: Bar) -> Bool {
+  any lane in @lanes { lane.has(bar) }
+}
+
+spec fn are_indexed(indexes: Map<SpanId, Int>, bars: [Bar]) -> Bool {
+  every id, index in indexes { 0 <= index < bars.size and bars[index].span.id == id }
 }
