@@ -62,6 +62,13 @@ test "in text of mixed directions, a bar isn't drawn under words outside its spa
   expect picture(document.layout([line], 5)) == ["[Quote 0-10 Quote 40-50]"]
 }
 
+test "a bar isn't cut short by a narrow box that lies over a wide one" {
+  var document = sample("a b")
+  put(edit document, "Quote", "a b")
+  line = Line { height: 20, boxes: [TextBox { ..box(0, 1, 0), right: 40 }, box(2, 3, 10)] }
+  expect picture(document.layout([line], 5)) == ["[Quote 0-40]"]
+}
+
 test "a bad box is refused" {
   bad = each(box(-1, 1, 0), box(2, 2, 0), box(2, 99, 0), TextBox { ..box(2, 3, 5), right: 4 })
   expect sample().layout([Line { height: 20, boxes: [box(0, 1, 0), bad] }], 5) fails BadBox {
