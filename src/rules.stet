@@ -40,7 +40,8 @@ pub fn Rules.new(default: DefaultRelation = :apart) -> Rules {
 
 // Sets the rule for two labels, in place of any that they had in either order.
 pub fn Rules.set(edit self, first: Str, relation: Relation, second: Str) {
-  claim first == second or @relation(first, second) == relation
+  claim @relation(first, second)
+    == if first == second and relation is :inside | :around { :nested } else { relation }
   claim every a: Text {
     every b: Text {
       (a == first and b == second)
@@ -93,12 +94,29 @@ pub proof fn shared_bytes_need_a_rule(rules: Rules, a: Mark, b: Mark, shared: In
   require not rules.conflict(a, b), covers(a, shared), covers(b, shared)
 
   spec relation = rules.relation(a.label, b.label)
-  claim relation != :apart
+  claim relation != :apart and a != b
   claim if relation == :inside and covers(a, other) { covers(b, other) }
   claim if relation == :around and covers(b, other) { covers(a, other) }
   claim if relation == :nested and covers(a, other) and not covers(b, other) {
     every at: Int { covers(a, at) or not covers(b, at) }
   }
+}
+
+// The other half: the rules refuse nothing that they weren't asked to.
+pub proof fn only_forbidden_overlaps_conflict(rules: Rules, a: Mark, b: Mark) {
+  require a.passage.start < a.passage.end, b.passage.start < b.passage.end
+  require rules.conflict(a, b)
+
+  spec relation = rules.relation(a.label, b.label)
+  spec shared = max(a.passage.start, b.passage.start)
+  claim covers(a, shared) and covers(b, shared)
+  claim if a != b and relation is :inside | :nested { sticks_out(a, b) }
+  claim if a != b and relation is :around | :nested { sticks_out(b, a) }
+  claim a == b or relation != :overlapping
+}
+
+spec fn sticks_out(mark: Mark, other: Mark) -> Bool {
+  not covers(other, mark.passage.start) or not covers(other, mark.passage.end - 1)
 }
 
 spec fn covers(mark: Mark, at: Int) -> Bool { mark.passage.start <= at < mark.passage.end }

@@ -37,6 +37,9 @@ pub type Words { pub readonly text: Text, pub readonly list: List<Passage> }
 // Takes the words in the order of the text. They may touch, as in Chinese, or have gaps between.
 pub fn Words.new(take text: Text, take list: List<Passage>) -> Words fails BadWord {
   claim if succeeds { result.text == old text and result.list == old list }
+  claim succeeds == every at, word in old list {
+    is_part_of(old text, word) and (at == 0 or (old list)[at - 1].end <= word.start)
+  }
 
   var previous_end = 0
   for index, word in list {
@@ -86,6 +89,15 @@ pub fn Words.snap(self, drag: Drag) -> Passage? {
       (min(drag.from, drag.to) < word.end and word.start < max(drag.from, drag.to))
         == (result is some(passage) and passage.contains(word))
     }
+  }
+
+  claim if drag.from == drag.to {
+    (if result is some(word) { @list.has(word) and word.start <= drag.from <= word.end })
+      and every word in @list {
+        if word.start <= drag.from <= word.end {
+          result is some(taken) and word.start <= taken.start
+        }
+      }
   }
 
   if drag.from != drag.to {
