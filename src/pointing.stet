@@ -8,7 +8,7 @@ part of document
 pub fn Layout.offset_at(self, point: Point) -> Int? {
   if @row_at(point.y) is some(row)
       and row.line.boxes.min_by(box => box.distance(point.x)) is some(box) {
-    return nearest_char_boundary(@text, box.offset_at(point.x))
+    return box.offset_at(@text, point.x)
   }
 
   if @rows.last_where(row => row.top <= point.y and not row.line.boxes.is_empty()) is some(above) {
@@ -21,7 +21,7 @@ pub fn Layout.offset_at(self, point: Point) -> Int? {
 
 fn TextBox.distance(self, x: Int) -> i128 { max(max(i128(@left) - x, i128(x) - @right + 1), 0) }
 
-fn TextBox.offset_at(self, x: Int) -> Int {
+fn TextBox.offset_at(self, text: Str, x: Int) -> Int {
   (left_side, right_side) = if @is_right_to_left {
     (@passage.end, @passage.start)
   } else {
@@ -31,15 +31,14 @@ fn TextBox.offset_at(self, x: Int) -> Int {
   if x <= @left { return left_side }
   if x >= @right { return right_side }
 
-  // This rounds to the nearest byte.
+  // These are the carets on either side of x, in bytes from the left. Rounding to a byte first
+  // would lose which half of a character x is in.
   width = i128(@right) - @left
-  bytes = Int(((i128(x) - @left) * (@passage.end - @passage.start) + width / 2) / width)
-  if @is_right_to_left { left_side - bytes } else { left_side + bytes }
-}
-
-fn nearest_char_boundary(text: Str, offset: Int) -> Int {
-  var before = offset, after = offset
-  while not text.is_boundary(before) { before -= 1 }
-  while not text.is_boundary(after) { after += 1 }
-  if offset - before <= after - offset { before } else { after }
+  scaled_x = (i128(x) - @left) * (@passage.end - @passage.start)
+  sign = if @is_right_to_left { -1 } else { 1 }
+  var before = Int(scaled_x / width), after = before + 1
+  while not text.is_boundary(left_side + sign * before) { before -= 1 }
+  while not text.is_boundary(left_side + sign * after) { after += 1 }
+  nearest = if 2 * scaled_x < width * (before + after) { before } else { after }
+  left_side + sign * nearest
 }
