@@ -1,4 +1,4 @@
-import ./document { BadBox, Bar, Document, Layout, Line, TextBox }
+import ./document { BadBox, Bar, Document, Height, Layout, Line, TextBox }
 import ./passage { Passage }
 import ./rules { Rules }
 import ./samples { put, sample, wrapped }
@@ -69,12 +69,22 @@ test "a bar isn't cut short by a narrow box that lies over a wide one" {
   expect picture(document.layout([line], 5)) == ["[Quote 0-40]"]
 }
 
+test "a box can't cut a character in two" {
+  lines =
+    [[box(0, 2, 0)], [each(box(0, 1, 0), box(1, 2, 0))]].map(boxes => Line { height: 20, boxes })
+  expect sample("é").layout(lines, 5) fails BadBox { line: 1, index: 0 }
+}
+
 test "a bad box is refused" {
   bad = each(box(-1, 1, 0), box(2, 2, 0), box(2, 99, 0), TextBox { ..box(2, 3, 5), right: 4 })
   expect sample().layout([Line { height: 20, boxes: [box(0, 1, 0), bad] }], 5) fails BadBox {
     line: 0,
     index: 1,
   }
+}
+
+test "a line or a lane is from 1 to 2^32 - 1 units high" {
+  expect [0, 1, (1 << 32) - 1, 1 << 32].filter(n => Height.of(n) is not none) == [1, (1 << 32) - 1]
 }
 
 type Offset = Int where 0 <= it < 16
