@@ -11,9 +11,11 @@ SPEC.md is a brief, so these were decided here.
 1. Every span has at least one word. It starts where a word starts, and ends where a word ends.
 2. No two spans overlap in a way that the rules forbid.
 3. No link points at a span that's gone.
-4. No work is lost: a refused edit changes nothing, and an accepted one changes only the span that it's about and those that it reports as merged.
+4. No work is lost: a refused edit changes nothing, and an accepted one changes only the span that it's about and those that it reports as merged. A removal or a merge reports each link that it drops, and no edit invents one.
 5. Two bars in one lane never overlap.
 6. A suggestion counts for nothing until it's accepted, and then it obeys the same rules as any mark.
+7. An id is never used again once its span is gone.
+8. A saved document restores, under the same words and rules, to the same spans and links and no others.
 
 ## Other rules
 - A drag of no length takes the word at its caret, or the later of two that touch. A drag that only covers a gap is refused.
@@ -24,8 +26,10 @@ SPEC.md is a brief, so these were decided here.
 - A mark that trims to a copy of an existing span is refused, unless it may merge.
 - The rules don't limit links, except that a span can't be linked to itself. A link that's made twice is kept once.
 - Of two stacked spans with the same length, a click picks the newer first.
+- A pointer goes to the nearest caret in its box, or to the right-hand one of two that are equally near.
 - A wrapped span keeps its lane even if the lanes nearer the text are empty. It changes lanes only when another bar has taken its place, which mixed text directions or overlapping boxes can cause.
 - Where a span's words aren't next to each other on a line, as in text of mixed directions, it gets a bar for each run.
 - A line or a lane is from 1 to 2^32 - 1 units high.
+- Suggestions are listed by where they start, then the longer first, and then by their source's id. If several spans would suggest the same mark, its source is the first of them in the text.
 - The package doesn't remember rejected suggestions. An app that hides them keeps its own set.
 - Saved spans are refused on a text whose checksum differs.

@@ -98,17 +98,25 @@ If that doesn't make it fit, it's refused. Otherwise the `Outcome` has the span,
 On a text of 300,000 words with 100,000 spans (test/book.stet), an ordinary edit takes microseconds, laying out every line takes about 50 ms, and listing every suggestion about 300 ms. Removing or merging spans also looks at every link.
 
 ## What's proved
-These hold for every document, including a restored one. They're about calls that return, and it isn't proved that every call does.
-- Every span is nonempty, starts where a word starts, and ends where a word ends.
-- No two spans break the rules, and every link joins two different spans that exist.
-- A refused edit changes nothing. An accepted one leaves the other spans alone, except those that it reports as merged, which had its label and now lie within it. A link is lost only if it's unlinked, if one of its spans is removed, or if its two spans merge.
-- A drag with some length snaps to exactly the words that it touches. If those conflict with nothing, they're marked as they are, unless all 2^63 ids are used up.
-- Two bars in one lane never overlap.
-- A suggestion repeats its source's label and phrase, on whole words where the rules allow it. Listing suggestions can't change a document, since those calls only read it.
-- Restoring either fails or brings back every saved span and link.
+These hold for every document, including a restored one. They're about calls that return.
+- **Spans.** Every span is nonempty, starts where a word starts, and ends where a word ends. No two break the rules, and every link joins two different spans that exist. No edit changes the words or the rules.
+- **Ids.** Once a span is removed or merged away, its id never names a span again, even if the document is then saved and restored.
+- **No lost work.** A refused edit changes nothing. An accepted one leaves the other spans alone, except those that it reports as merged, which had its label and now lie within it.
+- **Links.** A link is lost only if it's unlinked, if one of its spans is removed, or if its two spans merge. A removal or a merge reports exactly the links that it drops. A merge moves the others along with their spans, and only `link` makes a new one.
+- **Marking and resizing.** A drag snaps to exactly the words that it touches. If those conflict with nothing, the span goes there, unless it's new and all 2^63 ids are used up. It gets more words only if it may merge, and loses any only if it may trim, which it then reports.
+- **Stepping.** An accepted step moves the end the way that was asked. If a move of one word conflicts with nothing, that's the move that it makes.
+- **Picking.** `document.pick` chooses a span whenever one covers the offset. It takes the shortest, or the next after the selected one, and the newer of two with the same length.
+- **Bars.** Two bars in one lane never overlap. Each box has a bar under its whole width for every span that has text in it, and every bar belongs to a span of the document.
+- **Suggestions.** A suggestion repeats its source's label and phrase, on whole words where the rules allow it, and they're listed in reading order. Listing them can't change a document, since those calls only read it. Accepting one adds exactly its mark, and succeeds whenever `add` would.
+- **Saving.** Under the same words and rules, what `save` gives is never refused, and restores to the same spans and links and no others. Any other `Saved` is refused if it has another text's checksum, a bad id, or a span or link that breaks a rule, and otherwise comes back whole. The proof stops at that value, and doesn't cover its JSON.
+
+The laws about several calls are in proved.stet, and the other claims are beside their code.
 
 ## What's only tested
-- Which part a trim keeps, which spans a merge absorbs, and where a resize or a step ends up. These are compared with a plain model, on random edits under random rules.
-- That every span gets its bars in the right places, and that left-to-right text uses no more lanes than its deepest stack.
-- That no suggestion is missed or repeated.
-- Picking, pointer offsets, splitting a text into words, the order of results, and the saved JSON.
+- Which part a trim keeps, which spans a merge absorbs, where a step lands if one word doesn't fit, which refusal an edit gets, and the order of spans and links. These are compared with a plain model, on random edits under random rules (tests/edits.tests).
+- That a bar reaches no further than its span, which lane it takes, where its handles and its row are, and what `layout.pick` chooses. These are compared with a plain version, under random boxes (tests/lanes.tests).
+- That left-to-right text uses no more lanes than its deepest stack.
+- That no suggestion is missed or repeated, and that its source is the first matching span. These are compared with a search of every passage.
+- Pointer offsets, which boxes are refused, splitting a text into words, and the saved JSON.
+
+It isn't proved that every call ends, or that none panics. Indexes, sums and lookups are checked at run time wherever the compiler can't prove them safe.
