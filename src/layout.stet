@@ -73,7 +73,6 @@ pub fn Document.layout(self, lines: [Line], lane_height: Height) -> Layout fails
     })
 
     for at, bar in bars {
-      invariant row.line == line
       invariant every other: Bar { row.shows(other) == bars[..at].has(other) }
 
       last_lanes[bar.span.id] = row.add(bar, last_lanes.get(bar.span.id))

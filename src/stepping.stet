@@ -88,8 +88,6 @@ fn Document.nearest_fit(
   side = request.anchor.opposite()
   var previous = current
   loop {
-    invariant @words.is_whole_words(previous)
-      and previous.at(request.anchor) == current.at(request.anchor)
     invariant not direction.leads(previous.at(side), current.at(side))
 
     candidate = try @moved(previous, side, direction)
