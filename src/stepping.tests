@@ -79,3 +79,14 @@ test "a step may leave a span that it was nested in, by merging with one around 
   _ = document.step(put(edit document, "Phrase", "c"), :end, :later, :merge)
   expect summary(document) == "Phrase(a b c d) Person(b c)"
 }
+
+test "a step that merges with a span around it can also step over a name" {
+  var rules = sample_rules()
+  rules.set("Person", :nested, "Phrase")
+  var document = Document.new(sample().words, rules)
+  outer = put(edit document, "Phrase", "a b c")
+  put(edit document, "Person", "b c")
+  put(edit document, "Person", "d e")
+  expect document.step(put(edit document, "Phrase", "c"), :end, :later, :merge).merged == [outer]
+  expect summary(document) == "Phrase(a b c d e) Person(b c) Person(d e)"
+}
