@@ -173,7 +173,15 @@ pub fn Model.step(edit self, id: SpanId, side: Side, by: Int, may_merge: Bool) -
   one_word = stops.first() else fail if grows { Refusal.edge_of_text } else { Refusal.no_words }
   @place(one_word, side, merges, false) catch refusal {
     further = stops.first_where(stop => {
-      @items.all(other => (merges and other.label == stop.label) or not @conflicts(stop, other))
+      // The other end is wherever a merge would take it.
+      grown = if merges { @merged(stop, []).0 } else { stop }
+      there = if side == :start {
+        Item { ..grown, first: stop.first }
+      } else {
+        Item { ..grown, last: stop.last }
+      }
+
+      @items.all(other => (merges and other.label == stop.label) or not @conflicts(there, other))
     })
 
     @place(further else fail refusal, side, merges, false)

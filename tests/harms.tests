@@ -1,0 +1,68 @@
+// What an edit must never do, whatever the rules. These don't use the model, which shares the
+// package's reading of how to trim, merge and step. Each tries every edit on a crowded document.
+
+import random
+import spans { Direction, Document, Mark, OnConflict, Passage, Relation, Rules, Side, Span, Words }
+
+const labels: List<Text> = ["A", "B", "C"]
+
+// Most labels may nest, since that's what lets spans pile up.
+fn crowded_document(seed: u64) -> Document {
+  var rng = random.new(seed), rules = Rules.new()
+  for at, first in labels {
+    for second in labels[at..] {
+      rules.set(first, Relation.all.get(rng.below(2 * Relation.all.size)) else :nested, second)
+    }
+  }
+
+  var document = Document.new(Words.split_where("a b c d e f g", char => char == ' '), rules)
+  words = copy document.words.list
+  for _ in 0..rng.below(24) {
+    first = rng.below(words.size)
+    passage = words[first].joined(words[min(first + rng.below(4), words.size - 1)])
+    mark = Mark { label: labels[rng.below(labels.size)], passage }
+    _ = document.add(mark) catch :conflict(_) { continue }
+  }
+
+  document
+}
+
+// These return where an edit would leave its span, or none if it would be refused.
+fn resized(
+  document: Document,
+  span: Span,
+  side: Side,
+  to: Int,
+  on_conflict: OnConflict,
+) -> Passage? {
+  var trial = copy document
+  (trial.resize(span.id, side, to, on_conflict) catch _ { return none }).span.passage
+}
+
+fn stepped(
+  document: Document,
+  span: Span,
+  side: Side,
+  direction: Direction,
+  on_conflict: OnConflict,
+) -> Passage? {
+  var trial = copy document
+  (trial.step(span.id, side, direction, on_conflict) catch _ { return none }).span.passage
+}
+
+test "the keyboard reaches the nearest place that a drag of the same end could" (seed: u64) {
+  document = crowded_document(seed)
+  for span in document.spans() {
+    for side in Side.all {
+      offsets = document.words.list.map(word => word.at(side))
+      for on_conflict in [OnConflict.refuse, :merge] {
+        places = offsets.map(to => resized(document, span, side, to, on_conflict))
+        here = offsets.find(span.passage.at(side)) else panic("a span ends on a word")
+        expect stepped(document, span, side, :later, on_conflict)
+          == places[here + 1..].filter_map(place => place).first()
+        expect stepped(document, span, side, :earlier, on_conflict)
+          == places[..here].filter_map(place => place).last()
+      }
+    }
+  }
+}
