@@ -38,7 +38,9 @@ pub fn Document.step(
   }
 
   // If there's no place further on either, the refusal names the spans that block the first word.
-  passage = @nearest_fit(request, current, direction) else one_word
+  passage = @nearest_fit(request, current, direction)
+    else @nearest_fit_by_merging(request, current, direction)
+    else one_word
   @carry_out(@merged(request, passage), id, passage)
 }
 
@@ -103,6 +105,43 @@ fn Document.nearest_fit(
 
     previous = candidate
   }
+}
+
+// An end that's hemmed in may still get out, if its span merges with one that's around it. It then
+// stops where the end of that span would.
+fn Document.nearest_fit_by_merging(
+  self,
+  request: Request,
+  current: Passage,
+  direction: Direction,
+) -> Passage? {
+  proved require @words.is_whole_words(current)
+
+  claim if result is some(fit) {
+    request.merges
+      and @words.is_whole_words(fit)
+      and fit.at(request.anchor) == current.at(request.anchor)
+      and direction.leads(current.at(request.anchor.opposite()), fit.at(request.anchor.opposite()))
+  }
+
+  side = request.anchor.opposite()
+  if not (request.merges and grows(side, direction)) { return none }
+
+  // In reverse reading order, the innermost comes first.
+  for id in reverse @marks.overlapping(edge(current, side)) {
+    outer = @marks.by_id[id]
+    if id == request.resized
+        or outer.label != request.mark.label
+        or not outer.passage.contains(current) {
+      continue
+    }
+
+    stop = @nearest_fit(request, outer.passage, direction) else continue
+    fit = current.with_side(side, stop.at(side))
+    if @rules.conflict(Mark { label: outer.label, passage: fit }, outer) { return fit }
+  }
+
+  none
 }
 
 // The first or last byte of a passage.
