@@ -69,6 +69,14 @@ test "a bar isn't cut short by a narrow box that lies over a wide one" {
   expect picture(document.layout([line], 5)) == ["[Quote 0-40]"]
 }
 
+test "a bar isn't broken by a box of no width that's just outside it" {
+  var document = sample("a b c")
+  put(edit document, "Quote", "b c")
+  var boxes = [TextBox { ..box(0, 1, 0), right: 0 }, box(2, 3, 0), box(4, 5, 20)].list()
+  if each(false, true) { boxes.reverse() }
+  expect picture(document.layout([Line { height: 20, boxes }], 5)) == ["[Quote 0-30]"]
+}
+
 test "a box can't cut a character in two" {
   lines =
     [[box(0, 2, 0)], [each(box(0, 1, 0), box(1, 2, 0))]].map(boxes => Line { height: 20, boxes })

@@ -73,6 +73,16 @@ test "a point goes to the box that it's in, or else to the nearest" {
   expect [9, 10, 24, 25].filter_map(x => layout.offset_at(Point { x, y: 0 })) == [1, 2, 3, 4]
 }
 
+test "a point in a gap goes to the nearer edge, whichever box is listed first" {
+  var boxes = [(0, 0), (2, 19)].map(((start, left)) => {
+    TextBox { passage: Passage { start, end: start + 1 }, left, right: left + 10 }
+  })
+
+  if each(false, true) { boxes.reverse() }
+  layout = sample().layout([Line { height: 20, boxes }], 5)
+  expect [14, 15].filter_map(x => layout.offset_at(Point { x, y: 0 })) == [1, 2]
+}
+
 test "a point has an offset in a box of any size" (
   left: Int,
   right: Int,
