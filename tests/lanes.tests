@@ -109,3 +109,21 @@ test "rows and clicks on them agree with a plain version" (seed: u64) {
 
   expect layout.pick(Point { x: rng.below(10), y: top }) is none
 }
+
+test "the order in which a line's boxes are listed changes nothing" (seed: u64) {
+  var rng = random.new(seed)
+  document = random_document(edit rng)
+  lines = List.filled_by(4, _ => random_line(edit rng))
+  var shuffled_lines = copy lines
+  for edit line in shuffled_lines { rng.shuffle(edit line.boxes) }
+
+  layout = document.layout(lines, lane_height)
+  shuffled = document.layout(shuffled_lines, lane_height)
+  for number, row in layout.rows {
+    expect shuffled.rows[number].lanes == row.lanes
+    for x in -6..23 {
+      point = Point { x, y: row.top }
+      expect shuffled.offset_at(point) == layout.offset_at(point)
+    }
+  }
+}
