@@ -26,7 +26,7 @@ SPEC.md is a brief, so these were decided here.
 - A mark that trims to a copy of an existing span is refused, unless it may merge.
 - The rules don't limit links, except that a span can't be linked to itself. A link that's made twice is kept once.
 - Of two stacked spans with the same length, a click picks the newer first.
-- A pointer goes to the nearest caret in its box, or to the right-hand one of two that are equally near.
+- A pointer goes to the nearest caret in its box, or to the right-hand one of two that are equally near. Where boxes overlap, it takes the leftmost of those that it's in.
 - A wrapped span keeps its lane even if the lanes nearer the text are empty. It changes lanes only when another bar has taken its place, which mixed text directions or overlapping boxes can cause.
 - Where a span's words aren't next to each other on a line, as in text of mixed directions, it gets a bar for each run.
 - A line or a lane is from 1 to 2^32 - 1 units high.

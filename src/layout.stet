@@ -6,6 +6,12 @@ part of document
 // fits.
 pub data TextBox { passage: Passage, left: Int, right: Int, is_right_to_left: Bool = false }
 
+// From left to right. Boxes in the same place follow their text, so that the order in which they
+// were listed never matters.
+fn TextBox.screen_order(self) -> (Int, Int, Int, Int) {
+  (@left, @right, if @is_right_to_left { ~@passage.start } else { @passage.start }, @passage.end)
+}
+
 pub type Height = Int where 0 < it < 1 << 32
 
 // One line of the wrapped text. Its boxes may be in any order.
@@ -95,7 +101,7 @@ fn Document.bars(self, line: Line) -> List<Bar> {
   claim every box in line.boxes { @is_underlined(box, result) }
 
   var bars = List<Bar>(), open_bars = Map<SpanId, Int>()
-  boxes = line.boxes.sorted_by(box => box.left)
+  boxes = line.boxes.sorted_by(box => box.screen_order())
   for at, box in boxes {
     invariant every bar in bars { @get(bar.span.id) == bar.span }
     invariant every done in boxes[..at] { @is_underlined(done, bars) }

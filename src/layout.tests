@@ -77,6 +77,18 @@ test "a bar isn't broken by a box of no width that's just outside it" {
   expect picture(document.layout([Line { height: 20, boxes }], 5)) == ["[Quote 0-30]"]
 }
 
+test "boxes of no width in one place follow the direction of their text" {
+  var document = sample("A B C")
+  put(edit document, "Quote", "A B")
+  boxes = [(0, 10), (2, 0), (4, 0)].map(((start, right)) => TextBox {
+    ..box(start, start + 1, 0),
+    right,
+    is_right_to_left: true,
+  })
+
+  expect picture(document.layout([Line { height: 20, boxes }], 5)) == ["[Quote 0-10]"]
+}
+
 test "a box can't cut a character in two" {
   lines =
     [[box(0, 2, 0)], [each(box(0, 1, 0), box(1, 2, 0))]].map(boxes => Line { height: 20, boxes })

@@ -7,7 +7,7 @@ part of document
 // text above ends. Returns none only if the layout has no boxes.
 pub fn Layout.offset_at(self, point: Point) -> Int? {
   if @row_at(point.y) is some(row)
-      and row.line.boxes.min_by(box => box.distance(point.x)) is some(box) {
+      and row.line.boxes.min_by(box => (box.distance(point.x), box.screen_order())) is some(box) {
     return box.offset_at(@text, point.x)
   }
 

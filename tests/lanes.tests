@@ -38,7 +38,7 @@ fn has_byte(passage: Passage, at: Int) -> Bool { passage.start <= at < passage.e
 fn plain_bars(span: Span, line: Line) -> List<Bar> {
   passage = span.passage
   runs = line.boxes
-    .sorted_by(box => box.left)
+    .sorted_by(box => (box.left, box.right, box.passage.start, box.passage.end))
     .split_where(box => box.passage.end <= passage.start or passage.end <= box.passage.start)
   runs.filter_map(run => Bar {
     span,
