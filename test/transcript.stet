@@ -4,6 +4,7 @@
 import spans { Document, Drag, Rules, Words }
 
 const answer_count = 10_000
+const word_count = 20
 
 // Each answer is given twice, and labeled the first time. Returns how long it takes to find the
 // rest.
@@ -23,9 +24,20 @@ fn time_to_suggest(answers: [Text]) -> Duration {
   elapsed
 }
 
+// The answers are the same but for a number, which comes after this many of their words.
+fn answers_that_differ_after(shared: Int) -> List<Text> {
+  List.filled_by(answer_count, n => {
+    var words = List.filled_by(word_count, at => "word{at}")
+    words.insert(shared, "#{n}#")
+    words.join(" ")
+  })
+}
+
 fn main() {
-  usual = time_to_suggest(List.filled_by(answer_count, n => "#{n} Participant:"))
-  alike = time_to_suggest(List.filled_by(answer_count, n => "Participant: #{n}#"))
-  Console.print("{alike}, against {usual}")
-  if alike > usual * 10 + 200ms { panic("answers that are alike are much slower") }
+  usual = time_to_suggest(answers_that_differ_after(0))
+  for shared in [1, 2, word_count / 2, word_count] {
+    alike = time_to_suggest(answers_that_differ_after(shared))
+    Console.print("differing after {shared.with_noun("word", "words")}: {alike}, against {usual}")
+    if alike > usual * 10 + 200ms { panic("answers that are alike are much slower") }
+  }
 }
