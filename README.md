@@ -95,7 +95,7 @@ If that doesn't make it fit, it's refused. Otherwise the `Outcome` has the span,
 
 `layout.pick(point, selected)` handles a click on a bar or on the text, and `layout.offset_at(point)` gives the offset for a drag or a resize.
 
-On a text of 300,000 words with 100,000 spans (test/book.stet), an ordinary edit takes microseconds, laying out every line takes about 50 ms, and listing every suggestion about 300 ms. Removing or merging spans also looks at every link.
+On a text of 300,000 words with 100,000 spans (test/book.stet), an ordinary edit takes microseconds, laying out every line takes about 80 ms, and listing every suggestion about 500 ms, even if the labeled passages begin alike (test/transcript.stet). Removing or merging spans also looks at every link.
 
 ## What's proved
 These hold for every document, including a restored one. They're about calls that return.

@@ -6,9 +6,6 @@ part of document
 // A mark that could be added, since `source` has the same label on the same phrase.
 pub data Suggestion { mark: Mark, source: SpanId }
 
-// Phrases are looked up by this many of their first bytes.
-const prefix_size = 8
-
 // Returns the suggestions that come from one span, in reading order.
 pub fn Document.suggestions_from(self, id: SpanId) -> List<Suggestion> fails Refusal {
   claim if succeeds {
@@ -57,20 +54,34 @@ fn Document.suggest(self, sources: [SpanId]) -> List<Suggestion> {
   claim every suggestion in result { @is_fair(suggestion) and sources.has(suggestion.source) }
   claim is_in_reading_order(result)
 
-  by_prefix =
-    sources.group_by(id => @bytes_of(@marks.by_id[id].passage).first_items(prefix_size).list())
-  prefix_sizes = Set.of(by_prefix.map((prefix, _) => prefix.size))
+  by_phrase = sources.sorted_by(id => @bytes_of(@marks.by_id[id].passage))
+  phrases = by_phrase.map(id => @bytes_of(@marks.by_id[id].passage))
   var found = List<Suggestion>()
   for word in @words.list {
-    for size in prefix_sizes {
-      prefix = @words.text.bytes.slice(word.start, word.start + size) else continue
-      for source in by_prefix.get(prefix) else continue {
-        if @suggestion_at(word.start, source) is some(suggestion) { found.push(suggestion) }
-      }
+    for at in find_prefixes(phrases, @words.text.bytes[word.start..]) {
+      if @suggestion_at(word.start, by_phrase[at]) is some(suggestion) { found.push(suggestion) }
     }
   }
 
   found.sorted_by(item => (item.mark.passage.start, -item.mark.passage.end, item.source))
+}
+
+// Returns the positions of the phrases that a text starts with. The phrases have to be sorted, and
+// none can be empty.
+fn find_prefixes(phrases: [[u8]], text: [u8]) -> List<Int> {
+  claim every at in result { 0 <= at < phrases.size }
+
+  var found = List<Int>(), head = text, end = phrases.size
+  while not head.is_empty() {
+    // Take the last phrase that doesn't sort after the text. Any earlier one that the text starts
+    // with is a prefix of this one too, so only the part that they share can still match.
+    end = phrases[..end].partition_point(phrase => phrase <= head) - 1
+    if end < 0 { break }
+    head = head.common_prefix(phrases[end])
+    if head.size == phrases[end].size { found.push(end) }
+  }
+
+  found
 }
 
 fn Document.suggestion_at(self, start: Int, source: SpanId) -> Suggestion? {

@@ -120,3 +120,16 @@ test "every repeat that could be added is suggested once, in order and from its 
     expect document.suggestions_from(span.id) == plain_suggestions(document, [span])
   }
 }
+
+type Letter = u8 where 'a' <= it <= 'b'
+type Letters = List<Letter> where 1 <= it.size <= 5
+
+test "every phrase that a text starts with is found, and no other" (
+  listed: List<Letters>,
+  text: List<Letter>,
+) {
+  sorted = listed.map(phrase => phrase.map(letter => u8(letter))).sorted()
+  bytes = text.map(letter => u8(letter))
+  expect find_prefixes(sorted.map(phrase => phrase[..]), bytes).sorted()
+    == List.filled_by(sorted.size, at => at).filter(at => bytes.starts_with(sorted[at]))
+}
