@@ -103,8 +103,8 @@ These hold for every document, including a restored one. They're about calls tha
 - **Ids.** Once a span is removed or merged away, its id never names a span again, even if the document is then saved and restored.
 - **No lost work.** A refused edit changes nothing. An accepted one leaves the other spans alone, except those that it reports as merged, which had its label and now lie within it.
 - **Links.** A link is lost only if it's unlinked, if one of its spans is removed, or if its two spans merge. A removal or a merge reports exactly the links that it drops. A merge moves the others along with their spans, and only `link` makes a new one.
-- **Marking and resizing.** A drag snaps to exactly the words that it touches, or to the word at its caret if it has no length. If those conflict with nothing, the span goes there, unless one end was dragged to or past the other, or the span is new and all 2^63 ids are used up. It gets more words only if it may merge, and loses any only if it may trim, which it then reports.
-- **Stepping.** An accepted step moves the end the way that was asked. If a move of one word conflicts with nothing, that's the move that it makes.
+- **Marking and resizing.** A drag snaps to exactly the words that it touches, or to the word at its caret if it has no length. If those conflict with nothing, the span goes there, unless one end was dragged to or past the other, or the span is new and all 2^63 ids are used up. It gets more words only if it may merge, and then only text that already had its label. It loses any only if it may trim, which it then reports. A resize never moves the other end inward.
+- **Stepping.** An accepted step moves the end the way that was asked. If a move of one word conflicts with nothing, that's the move that it makes. The other end only moves in a merge, and then outward, over text that already had the label.
 - **Picking.** `document.pick` chooses a span whenever one covers the offset. It takes the shortest, or the next after the selected one, and the newer of two with the same length.
 - **Bars.** Two bars in one lane never overlap. Each box has a bar under its whole width for every span that has text in it, and every bar belongs to a span of the document.
 - **Suggestions.** A suggestion repeats its source's label and phrase, on whole words where the rules allow it, and they're listed in reading order. Listing them can't change a document, since those calls only read it. Accepting one adds exactly its mark, and succeeds whenever `add` would.

@@ -15,7 +15,7 @@ fn Document.merged(self, request: Request, passage: Passage, before_trim: [SpanI
 
   claim @is_sound(result) and result.mark.label == request.mark.label
   claim request.merges or (result.absorbed.is_empty() and result.mark.passage == passage)
-  claim result.mark.passage.contains(passage)
+  claim result.mark.passage.contains(passage) and @labels_nothing_beyond(passage, result.mark)
   claim if before_trim.is_empty()
       and @fits(Mark { label: request.mark.label, passage }, request.resized) {
     result.mark.passage == passage and result.absorbed.is_empty()
@@ -29,6 +29,7 @@ fn Document.merged(self, request: Request, passage: Passage, before_trim: [SpanI
   // Where a label nests in itself, growing can bring the mark into conflict with another span.
   loop {
     invariant @is_sound(plan) and plan.mark.label == label and plan.mark.passage.contains(passage)
+    invariant @labels_nothing_beyond(passage, plan.mark)
     invariant if before_trim.is_empty() and @fits(Mark { label, passage }, request.resized) {
       plan.mark.passage == passage and plan.absorbed.is_empty()
     }
@@ -90,5 +91,13 @@ spec fn Document.is_sound(self, plan: Plan) -> Bool {
     @marks.by_id.get(id) is some(other)
       and other.label == plan.mark.label
       and plan.mark.passage.contains(other.passage)
+  }
+}
+
+// Any text that the mark has outside the wanted passage already has its label.
+spec fn Document.labels_nothing_beyond(self, wanted: Passage, mark: Mark) -> Bool {
+  every at in mark.passage.start..mark.passage.end {
+    covers(wanted, at)
+      or any _, other in @marks.by_id { other.label == mark.label and covers(other.passage, at) }
   }
 }

@@ -44,7 +44,9 @@ pub fn Document.mark(
   }
 
   claim if succeeds {
-    @words.snap(drag) is some(dragged) and changes_only_as_allowed(dragged, on_conflict, result)
+    @words.snap(drag) is some(dragged)
+      and changes_only_as_allowed(dragged, on_conflict, result)
+      and (old self).labels_nothing_beyond(dragged, result.span.mark())
   }
 
   claim if (old self).words.snap(drag) is some(dragged)
@@ -75,9 +77,14 @@ fn Document.plan(self, request: Request) -> Plan {
   }
 
   claim request.merges or request.mark.passage.contains(result.mark.passage)
+  claim @labels_nothing_beyond(request.mark.passage, result.mark)
   claim request.trims or result.mark.passage.contains(request.mark.passage)
   claim if request.resized is not none and not request.merges {
     result.mark.passage.at(request.anchor) == request.mark.passage.at(request.anchor)
+  }
+
+  claim if request.resized is not none {
+    reaches(result.mark.passage, request.mark.passage, request.anchor)
   }
 
   // Merging comes first, since it may cure a conflict that a trim would otherwise cut away.

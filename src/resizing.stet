@@ -15,6 +15,7 @@ pub fn Document.resize(
   claim if succeeds {
     (old self).dragged(id, side, to) is some(wanted)
       and changes_only_as_allowed(wanted, on_conflict, result)
+      and (old self).labels_nothing_beyond(wanted, result.span.mark())
   }
 
   claim if (old self).dragged(id, side, to) is some(wanted) and (old self).can_move(id, wanted) {
@@ -66,8 +67,16 @@ spec fn Document.can_move(self, id: SpanId, passage: Passage) -> Bool {
   @get(id) is some(span) and @fits(Mark { label: span.label, passage }, id)
 }
 
-// The span keeps its label, and unless it may merge, its other end and all the other spans stay
-// put.
+// A passage goes at least as far as another on this side.
+spec fn reaches(passage: Passage, other: Passage, side: Side) -> Bool {
+  match side {
+    :start => passage.start <= other.start
+    :end => other.end <= passage.end
+  }
+}
+
+// The span keeps its label, and its other end never moves inward. Unless it may merge, that end and
+// all the other spans stay put.
 spec fn is_resize(
   before: Document,
   after: Document,
@@ -81,6 +90,7 @@ spec fn is_resize(
   outcome.span.id == id
     and outcome.span.label == original.label
     and loses_nothing(before, after, outcome)
+    and reaches(outcome.span.passage, original.passage, fixed)
     and (on_conflict.merges
       or (outcome.merged.is_empty()
         and outcome.span.passage.at(fixed) == original.passage.at(fixed)))

@@ -19,6 +19,11 @@ pub fn Document.step(
       and direction.leads(before.passage.at(side), result.span.passage.at(side))
   }
 
+  claim if succeeds and (old self).get(id) is some(before) {
+    stepped = before.passage.with_side(side, result.span.passage.at(side))
+    (old self).labels_nothing_beyond(stepped, result.span.mark())
+  }
+
   claim if succeeds { not result.was_trimmed }
   claim if (old self).get(id) is some(before)
       and (old self).moved(before.passage, side, direction) is some(next)

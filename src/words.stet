@@ -131,6 +131,9 @@ internal fn Words.next_boundary(self, side: Side, offset: Int, direction: Direct
 // Returns the words that overlap a passage.
 internal fn Words.touching(self, passage: Passage) -> [Passage] {
   claim every word in result { @list.has(word) and word.overlaps(passage) }
+  claim every word in @list {
+    if word.overlaps(passage) { result.has(word) }
+  }
 
   first = @list.partition_point(word => word.end <= passage.start)
   after_last = @list.partition_point(word => word.start < passage.end)
