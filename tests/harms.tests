@@ -2,7 +2,9 @@
 // package's reading of how to trim, merge and step. Each tries every edit on a crowded document.
 
 import random
-import spans { Direction, Document, Mark, OnConflict, Passage, Relation, Rules, Side, Span, Words }
+import spans {
+  Direction, Document, Drag, Mark, OnConflict, Passage, Relation, Rules, Side, Span, Words,
+}
 
 const labels: List<Text> = ["A", "B", "C"]
 
@@ -28,6 +30,11 @@ fn crowded_document(seed: u64) -> Document {
 }
 
 // These return where an edit would leave its span, or none if it would be refused.
+fn marked(document: Document, label: Str, drag: Drag, on_conflict: OnConflict) -> Passage? {
+  var trial = copy document
+  (trial.mark(label, drag, on_conflict) catch _ { return none }).span.passage
+}
+
 fn resized(
   document: Document,
   span: Span,
@@ -62,6 +69,42 @@ test "the keyboard reaches the nearest place that a drag of the same end could" 
           == places[here + 1..].filter_map(place => place).first()
         expect stepped(document, span, side, :earlier, on_conflict)
           == places[..here].filter_map(place => place).last()
+      }
+    }
+  }
+}
+
+test "merging and trimming keeps some of the drag, and succeeds whenever either would" (seed: u64) {
+  document = crowded_document(seed)
+  for from in document.words.list {
+    for to in document.words.list {
+      drag = if from.start <= to.start {
+        Drag { from: from.start, to: to.end }
+      } else {
+        Drag { from: from.end, to: to.start }
+      }
+
+      both = marked(document, "A", drag, :merge_and_trim)
+      if both is some(passage) { expect passage.overlaps(from.joined(to)) }
+      if marked(document, "A", drag, :merge) is some(passage) { expect both == passage }
+      if marked(document, "A", drag, :trim) is not none { expect both is not none }
+    }
+  }
+}
+
+test "a span keeps the word at its other end, and all its words if it's dragged outward" (
+  seed: u64,
+) {
+  document = crowded_document(seed)
+  for span in document.spans() {
+    for side in Side.all {
+      for word in document.words.list {
+        for on_conflict in OnConflict.all {
+          passage = resized(document, span, side, word.at(side), on_conflict) else continue
+          fixed = if side == :start { span.passage.end - 1 } else { span.passage.start }
+          expect passage.start <= fixed < passage.end
+          expect span.passage.contains(word) or passage.contains(span.passage)
+        }
       }
     }
   }
