@@ -98,7 +98,7 @@ If that doesn't make it fit, it's refused. Otherwise the `Outcome` has the span,
 On a text of 300,000 words with 100,000 spans (test/book.stet), an ordinary edit takes microseconds, laying out every line takes about 80 ms, and listing every suggestion about 500 ms, even if the labeled passages begin alike (test/transcript.stet). Removing or merging spans also looks at every link.
 
 ## What's proved
-These hold for every document, including a restored one. They're about calls that return.
+These hold for every document, including a restored one. Apart from the last, they're about calls that return.
 - **Spans.** Every span is nonempty, starts where a word starts, and ends where a word ends. No two break the rules, and every link joins two different spans that exist. No edit changes the words or the rules.
 - **Ids.** Once a span is removed or merged away, its id never names a span again, even if the document is then saved and restored.
 - **No lost work.** A refused edit changes nothing. An accepted one leaves the other spans alone, except those that it reports as merged, which had its label and now lie within it.
@@ -109,6 +109,7 @@ These hold for every document, including a restored one. They're about calls tha
 - **Bars.** Two bars in one lane never overlap. Each box has a bar under its whole width for every span that has text in it, and every bar belongs to a span of the document.
 - **Suggestions.** A suggestion repeats its source's label and phrase, on whole words where the rules allow it, and they're listed in reading order. Listing them can't change a document, since those calls only read it. Accepting one adds exactly its mark, and succeeds whenever `add` would.
 - **Saving.** Under the same words and rules, what `save` gives is never refused, and restores to the same spans and links and no others. Any other `Saved` is refused if it has another text's checksum, a bad id, or a span or link that breaks a rule, and otherwise comes back whole. The proof stops at that value, and doesn't cover its JSON.
+- **Crashes.** No index, lookup or sum in the package can fail. That leaves five calls of `panic`. Four are checks on the package's own work, and it's only tested that they're never reached. The fifth is in `lane_top`, for a lane so far down that its position doesn't fit in an Int.
 
 The laws about several calls are in proved.stet, and the other claims are beside their code.
 
@@ -119,4 +120,4 @@ The laws about several calls are in proved.stet, and the other claims are beside
 - That no suggestion is missed or repeated, and that its source is the first matching span. These are compared with a search of every passage.
 - Pointer offsets, which boxes are refused, splitting a text into words, and the saved JSON.
 
-It isn't proved that every call ends, or that none panics. Indexes, sums and lookups are checked at run time wherever the compiler can't prove them safe.
+It isn't proved that every call ends.

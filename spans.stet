@@ -3,6 +3,9 @@
 
 pub module
 
+// A panic would lose whatever its user hadn't saved.
+must only panic explicitly
+
 import ./src/document
 import ./src/marks
 import ./src/passage

@@ -24,6 +24,8 @@ pub data Span { id: SpanId, label: Text, passage: Passage }
 
 spec fn Span.mark(self) -> Mark { Mark { label: @label, passage: @passage } }
 
+spec fn Span.is_well_formed(self) -> Bool { Int(@id) >= 1 and 0 <= @passage.start < @passage.end }
+
 // Why an edit was refused. The document is as it was.
 pub type Refusal =
   | no_words

@@ -39,6 +39,7 @@ pub type Row {
   lane_height: Height,
 }
   claim every lane in @lanes { are_apart(lane) }
+  claim @top >= 0
 
 spec fn are_apart(lane: [Bar]) -> Bool {
   (every bar in lane { bar.left <= bar.right }) and every j in 0..lane.size {
@@ -46,12 +47,23 @@ spec fn are_apart(lane: [Bar]) -> Bool {
   }
 }
 
-pub fn Row.lane_top(self, lane: Int) -> Int { @top + @line.height + lane * @lane_height }
+pub fn Row.lane_top(self, lane: Int) -> Int {
+  Int.of(i128(@top) + @line.height + i128(lane) * @lane_height)
+    else panic("the lane's top fits in an Int")
+}
 
 pub fn Row.bottom(self) -> Int { @lane_top(@lanes.size) }
 
 // A picture of the document as it was when it was laid out. The rows are stacked from y = 0.
 pub type Layout { pub readonly rows: List<Row>, text: Text }
+  claim every row in @rows {
+    every box in row.line.boxes { is_part_of(@text, box.passage) }
+  }
+  claim every row in @rows {
+    every lane in row.lanes {
+      every bar in lane { bar.span.is_well_formed() }
+    }
+  }
 
 // Arranges the bars under these lines, which may be all of the text or just the part on screen.
 pub fn Document.layout(self, lines: [Line], lane_height: Height) -> Layout fails BadBox {
@@ -97,7 +109,9 @@ fn Document.is_drawable(self, box: TextBox) -> Bool {
 // Makes a bar for each run of neighboring boxes that a span covers. Where the text changes
 // direction, one span can have several runs on a line.
 fn Document.bars(self, line: Line) -> List<Bar> {
-  claim every bar in result { @get(bar.span.id) == bar.span }
+  proved require every box in line.boxes { @is_drawable(box) }
+
+  claim every bar in result { @get(bar.span.id) == bar.span and bar.left <= bar.right }
   claim every box in line.boxes { @is_underlined(box, result) }
 
   var bars = List<Bar>(), open_bars = Map<SpanId, Int>()

@@ -26,7 +26,7 @@ spec fn lists(blocks: Map<Int, List<SpanId>>, block: Int, id: SpanId) -> Bool {
 fn first_block(passage: Passage) -> Int { passage.start / block_size }
 
 // The block after the passage's last.
-fn end_block(passage: Passage) -> Int { (passage.end - 1) / block_size + 1 }
+fn end_block(passage: Passage) -> Int { passage.end.ceil_div(block_size) }
 
 fn first_shared_block(a: Passage, b: Passage) -> Int { max(first_block(a), first_block(b)) }
 
@@ -128,6 +128,8 @@ internal fn Marks.all(self) -> List<SpanId> { @by_id.keys().sorted_by(id => @rea
 
 // Of two marks that start together the longer comes first, so a mark precedes those inside it.
 internal fn Marks.reading_order(self, id: SpanId) -> (Int, Int, SpanId) {
+  proved require @by_id.has(id)
+
   passage = @by_id[id].passage
   (passage.start, -passage.end, id)
 }

@@ -44,6 +44,8 @@ fn span_at(lane: [Bar], x: Int) -> Span? {
 // Of two spans with the same length, the newer is on top. A span may be listed twice, since its
 // bars can lie over each other where boxes overlap.
 fn next_in_stack(spans: [Span], selected: SpanId?) -> SpanId? {
+  proved require every span in spans { span.is_well_formed() }
+
   claim (result is none) == spans.is_empty()
   claim if result is some(id) and agree_on_ids(spans) {
     any picked in spans {

@@ -22,6 +22,10 @@ pub fn Layout.offset_at(self, point: Point) -> Int? {
 fn TextBox.distance(self, x: Int) -> i128 { max(max(i128(@left) - x, i128(x) - @right + 1), 0) }
 
 fn TextBox.offset_at(self, text: Str, x: Int) -> Int {
+  proved require is_part_of(text, @passage)
+
+  claim @passage.start <= result <= @passage.end and text.is_boundary(result)
+
   (left_side, right_side) = if @is_right_to_left {
     (@passage.end, @passage.start)
   } else {

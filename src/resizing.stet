@@ -41,6 +41,8 @@ fn Document.resize_request(
   passage: Passage,
   on_conflict: OnConflict,
 ) -> Request {
+  proved require @marks.by_id.has(id)
+
   current = @marks.by_id[id]
   Request {
     mark: Mark { label: current.label, passage },

@@ -151,6 +151,8 @@ fn Document.nearest_fit_by_merging(
 
 // The first or last byte of a passage.
 fn edge(passage: Passage, side: Side) -> Passage {
+  proved require passage.start < passage.end
+
   match side {
     :start => Passage { ..passage, end: passage.start + 1 }
     :end => Passage { ..passage, start: passage.end - 1 }

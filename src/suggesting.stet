@@ -51,6 +51,8 @@ pub fn Document.accept(edit self, suggestion: Suggestion) -> Span fails Refusal 
 
 // Finds all the sources' phrases in one pass over the words.
 fn Document.suggest(self, sources: [SpanId]) -> List<Suggestion> {
+  proved require every id in sources { @marks.by_id.has(id) }
+
   claim every suggestion in result { @is_fair(suggestion) and sources.has(suggestion.source) }
   claim is_in_reading_order(result)
 
@@ -63,7 +65,7 @@ fn Document.suggest(self, sources: [SpanId]) -> List<Suggestion> {
     }
   }
 
-  found.sorted_by(item => (item.mark.passage.start, -item.mark.passage.end, item.source))
+  found.sorted_by(item => (item.mark.passage.start, -i128(item.mark.passage.end), item.source))
 }
 
 // Returns the positions of the phrases that a text starts with. The phrases have to be sorted, and
@@ -85,6 +87,8 @@ fn find_prefixes(phrases: [[u8]], text: [u8]) -> List<Int> {
 }
 
 fn Document.suggestion_at(self, start: Int, source: SpanId) -> Suggestion? {
+  proved require @marks.by_id.has(source) and 0 <= start <= @words.text.size
+
   claim if result is some(suggestion) { @is_fair(suggestion) and suggestion.source == source }
 
   original = @marks.by_id[source]
@@ -98,6 +102,8 @@ fn Document.suggestion_at(self, start: Int, source: SpanId) -> Suggestion? {
 }
 
 fn Document.bytes_of(self, passage: Passage) -> [u8] {
+  proved require 0 <= passage.start <= passage.end <= @words.text.size
+
   @words.text.bytes[passage.start..passage.end]
 }
 

@@ -45,7 +45,7 @@ fn Document.longest_fit(self, request: Request, words: [Passage]) -> Passage? {
     every i in 0..j { words[i].end <= words[j].start }
   }
 
-  proved require every word in words { word.start < word.end }
+  proved require every word in words { 0 <= word.start < word.end }
 
   claim if result is some(fit) {
     (any word in words { word.start == fit.start }) and (any word in words { word.end == fit.end })
@@ -73,6 +73,8 @@ fn Document.longest_fit(self, request: Request, words: [Passage]) -> Passage? {
 }
 
 fn nth_from(side: Side, words: [Passage], count: Int) -> Passage {
+  proved require 0 <= count < words.size
+
   match side {
     :start => words[count]
     :end => words[words.size - 1 - count]
@@ -81,12 +83,16 @@ fn nth_from(side: Side, words: [Passage], count: Int) -> Passage {
 
 // Returns the spans that overlap `near` and don't permit the request's label on `candidate`.
 fn Document.obstacles(self, request: Request, candidate: Passage, near: Passage) -> List<SpanId> {
+  proved require 0 <= near.start < near.end
+
   mark = Mark { label: request.mark.label, passage: candidate }
   @neighbors(request, near).filter(id => not @rules.permits(mark, @marks.by_id[id]))
 }
 
 // Returns the spans that overlap `near`, apart from those that the request could replace.
 fn Document.neighbors(self, request: Request, near: Passage) -> List<SpanId> {
+  proved require 0 <= near.start < near.end
+
   @marks.overlapping(near).filter(id => {
     is_mergeable = request.merges and @marks.by_id[id].label == request.mark.label
     id != request.resized and not is_mergeable
@@ -96,6 +102,8 @@ fn Document.neighbors(self, request: Request, near: Passage) -> List<SpanId> {
 // Whether an obstacle would permit the candidate once that had grown to the obstacle's far end. If
 // not, no longer candidate is permitted either.
 fn Document.can_outgrow(self, request: Request, candidate: Passage, obstacle: SpanId) -> Bool {
+  proved require @marks.by_id.has(obstacle)
+
   other = @marks.by_id[obstacle]
   grown = match request.anchor {
     :start => Passage { ..candidate, end: max(candidate.end, other.passage.end) }

@@ -30,6 +30,9 @@ BadWord is Shown {
 
 pub type Words { pub readonly text: Text, pub readonly list: List<Passage> }
   claim every word in @list { 0 <= word.start < word.end <= @text.size }
+  claim every word in @list {
+    @text.is_boundary(word.start) and @text.is_boundary(word.end)
+  }
   claim every j in 0..@list.size {
     every i in 0..j { @list[i].end <= @list[j].start }
   }
