@@ -109,7 +109,7 @@ These hold for every document, including a restored one. Apart from the last, th
 - **Bars.** Two bars in one lane never overlap. Each box has a bar under its whole width for every span that has text in it, and every bar belongs to a span of the document.
 - **Suggestions.** A suggestion repeats its source's label and phrase, on whole words where the rules allow it, and they're listed in reading order. Listing them can't change a document, since those calls only read it. Accepting one adds exactly its mark, and succeeds whenever `add` would.
 - **Saving.** Under the same words and rules, what `save` gives is never refused, and restores to the same spans and links and no others. Any other `Saved` is refused if it has another text's checksum, a bad id, or a span or link that breaks a rule, and otherwise comes back whole. The proof stops at that value, and doesn't cover its JSON.
-- **Crashes.** No index, lookup or sum in the package can fail. That leaves five calls of `panic`. Four are checks on the package's own work, and it's only tested that they're never reached. The fifth is in `lane_top`, for a lane so far down that its position doesn't fit in an Int.
+- **Crashes and hangs.** Every call ends, and no index, lookup or sum in the package can fail. That leaves five calls of `panic`. Four are checks on the package's own work, and it's only tested that they're never reached. The fifth is in `lane_top`, for a lane so far down that its position doesn't fit in an Int.
 
 The laws about several calls are in proved.stet, and the other claims are beside their code.
 
@@ -119,5 +119,3 @@ The laws about several calls are in proved.stet, and the other claims are beside
 - That left-to-right text uses no more lanes than its deepest stack.
 - That no suggestion is missed or repeated, and that its source is the first matching span. These are compared with a search of every passage.
 - Pointer offsets, which boxes are refused, splitting a text into words, and the saved JSON.
-
-It isn't proved that every call ends.

@@ -3,8 +3,9 @@
 
 pub module
 
-// A panic would lose whatever its user hadn't saved.
+// A panic or a hang would lose whatever its user hadn't saved.
 must only panic explicitly
+must terminate
 
 import ./src/document
 import ./src/marks

@@ -13,6 +13,7 @@ fn Document.merged(self, request: Request, passage: Passage, before_trim: [SpanI
     @marks.by_id.get(id) is some(other) and other.label == request.mark.label
   }
 
+  claim terminates
   claim @is_sound(result) and result.mark.label == request.mark.label
   claim request.merges or (result.absorbed.is_empty() and result.mark.passage == passage)
   claim result.mark.passage.contains(passage) and @labels_nothing_beyond(passage, result.mark)
@@ -28,6 +29,7 @@ fn Document.merged(self, request: Request, passage: Passage, before_trim: [SpanI
 
   // Where a label nests in itself, growing can bring the mark into conflict with another span.
   loop {
+    decreases @marks.by_id.size - plan.absorbed.size
     invariant @is_sound(plan) and plan.mark.label == label and plan.mark.passage.contains(passage)
     invariant @labels_nothing_beyond(passage, plan.mark)
     invariant if before_trim.is_empty() and @fits(Mark { label, passage }, request.resized) {
@@ -37,7 +39,12 @@ fn Document.merged(self, request: Request, passage: Passage, before_trim: [SpanI
     more = @conflicts(plan.mark, plan.absorbed)
       .filter(id => id != request.resized and @marks.by_id[id].label == label)
     if more.is_empty() { return plan }
-    for id in more {
+    proof pigeonhole(plan.absorbed.keys(), id => id, @marks.by_id.keys())
+    spec count = plan.absorbed.size
+    for at, id in more {
+      invariant plan.absorbed.size >= count + min(at, 1)
+      invariant at > 0 or not plan.absorbed.has(more[0])
+
       plan.mark.passage = plan.mark.passage.joined(@marks.by_id[id].passage)
       plan.absorbed.add(id)
     }

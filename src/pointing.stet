@@ -24,6 +24,7 @@ fn TextBox.distance(self, x: Int) -> i128 { max(max(i128(@left) - x, i128(x) - @
 fn TextBox.offset_at(self, text: Str, x: Int) -> Int {
   proved require is_part_of(text, @passage)
 
+  claim terminates
   claim @passage.start <= result <= @passage.end and text.is_boundary(result)
 
   (left_side, right_side) = if @is_right_to_left {
@@ -42,7 +43,13 @@ fn TextBox.offset_at(self, text: Str, x: Int) -> Int {
   sign = if @is_right_to_left { -1 } else { 1 }
   var before = Int(scaled_x / width), after = before + 1
   while not text.is_boundary(left_side + sign * before) { before -= 1 }
-  while not text.is_boundary(left_side + sign * after) { after += 1 }
+  while not text.is_boundary(left_side + sign * after) {
+    invariant 0 < after <= @passage.end - @passage.start
+    decreases @passage.end - @passage.start - after
+
+    after += 1
+  }
+
   nearest = if 2 * scaled_x < width * (before + after) { before } else { after }
   left_side + sign * nearest
 }

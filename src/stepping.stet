@@ -95,6 +95,12 @@ fn Document.nearest_fit(
   side = request.anchor.opposite()
   var previous = current
   loop {
+    decreases if direction == :earlier {
+      previous.at(side)
+    } else {
+      @words.text.size - previous.at(side)
+    }
+
     invariant not direction.leads(previous.at(side), current.at(side))
 
     candidate = try @moved(previous, side, direction)
