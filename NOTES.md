@@ -6,6 +6,11 @@ SPEC.md is a brief, so these were decided here.
 - **Can marks with different labels merge?** No, since one of the labels would be lost.
 - **How rough may a drag be?** It takes every word that it touches, however slightly.
 - **What makes two phrases identical?** The same bytes, so case, accents and spacing all count.
+- **Which word does a click take where words touch, as in Chinese?** The one after its caret, so a click on the far half of a word's last character marks the next word. The alternative is a call on `Layout` that gives the word under a point.
+- **Should a box with several words be refused?** It's accepted, and a span on any of them is underlined for the box's whole width. Refusing would catch an app that passes whole lines, but also one whose text engine joins two words in a ligature.
+- **Should a bar say where its handles are?** It only says whether it has the span's start and end. In right-to-left text the start is on the right, and in mixed text it may be in the middle, which the app has to work out from its boxes.
+- **May a suggestion be accepted after its source was removed or relabeled?** Yes, with the label that it was listed with. The alternative is to refuse it.
+- **Will a document have tens of thousands of links?** It's assumed not to, so links have no index. README.md gives the cost.
 
 ## Rules that must always hold
 1. Every span has at least one word. It starts where a word starts, and ends where a word ends.
@@ -23,6 +28,7 @@ SPEC.md is a brief, so these were decided here.
 - Spans that only sit side by side don't conflict, so they never merge.
 - A new mark that merges takes the id of the oldest span that it absorbs. A resized span keeps its own.
 - An end that moves inward never merges.
+- Where a label nests in itself, a step that may merge can absorb a span around its own, and go on past that span's end, if there's no nearer place to stop.
 - A mark that trims to a copy of an existing span is refused, unless it may merge.
 - The rules don't limit links, except that a span can't be linked to itself. A link that's made twice is kept once.
 - Of two stacked spans with the same length, a click picks the newer first.

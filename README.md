@@ -91,11 +91,11 @@ An edit that can't be made fails with a `Refusal`, which names any spans that ar
 If that doesn't make it fit, it's refused. Otherwise the `Outcome` has the span, and says what was trimmed, merged or dropped.
 
 ## Drawing
-`document.layout(lines, lane_height)` takes each line's height, and a box for each word or piece of a word, in whole units of your choice. It returns a row for each line, stacked from y = 0 with room for its lanes. A span keeps its lane as it wraps. If you place the lines yourself, just use `row.lanes`. Lay out again after each edit.
+`document.layout(lines, lane_height)` takes each line's height, and a box for each word or piece of a word, in whole units of your choice. A bar is as wide as its boxes, so don't give one box several words. A height below 1 panics, and `Height.of` checks one. It returns a row for each line, stacked from y = 0 with room for its lanes. A span keeps its lane as it wraps. If you place the lines yourself, just use `row.lanes`. Lay out again after each edit.
 
 `layout.pick(point, selected)` handles a click on a bar or on the text, and `layout.offset_at(point)` gives the offset for a drag or a resize.
 
-On a text of 300,000 words with 100,000 spans (test/book.stet), an ordinary edit takes microseconds, laying out every line takes about 80 ms, and listing every suggestion about 500 ms, even if the labeled passages begin alike (test/transcript.stet). Removing or merging spans also looks at every link.
+On a text of 300,000 words with 100,000 spans (test/book.stet), an ordinary edit takes microseconds, laying out every line takes about 80 ms, and listing every suggestion about 500 ms, even if the labeled passages begin alike (test/transcript.stet). `remove`, `unlink`, `links_of` and a merge each look at every link, so calling one for every span takes over a second with 20,000 links.
 
 ## What's proved
 These hold for every document, including a restored one. Apart from the last, they're about calls that return.
@@ -114,8 +114,8 @@ These hold for every document, including a restored one. Apart from the last, th
 The laws about several calls are in proved.stet, and the other claims are beside their code.
 
 ## What's only tested
-- Which part a trim keeps, which spans a merge absorbs, where a step lands if one word doesn't fit, which refusal an edit gets, and the order of spans and links. These are compared with a plain model, on random edits under random rules (tests/edits.tests).
-- That a bar reaches no further than its span, which lane it takes, where its handles and its row are, and what `layout.pick` chooses. These are compared with a plain version, under random boxes (tests/lanes.tests).
+- Whether a conflicting mark is accepted after a trim or a merge, which part a trim keeps, which spans a merge absorbs, where a step lands if one word doesn't fit, which refusal an edit gets, and the order of spans and links. These are compared with a plain model, on random edits under random rules (tests/edits.tests). Steps are also compared with drags of the same end (tests/harms.tests).
+- That a bar reaches no further than its span's boxes, that their order doesn't matter, which lane it takes, where its handles and its row are, and what `layout.pick` chooses. These are compared with a plain version, under random boxes (tests/lanes.tests).
 - That left-to-right text uses no more lanes than its deepest stack.
 - That no suggestion is missed or repeated, and that its source is the first matching span. These are compared with a search of every passage.
 - Pointer offsets, which boxes are refused, splitting a text into words, and the saved JSON.
