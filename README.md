@@ -91,11 +91,13 @@ An edit that can't be made fails with a `Refusal`, which names any spans that ar
 If that doesn't make it fit, it's refused. Otherwise the `Outcome` has the span, and says what was trimmed, merged or dropped.
 
 ## Drawing
-`document.layout(lines, lane_height)` takes each line's height, and a box for each word or piece of a word, in whole units of your choice. A bar is as wide as its boxes, so don't give one box several words. A height below 1 panics, and `Height.of` checks one. It returns a row for each line, stacked from y = 0 with room for its lanes. A span keeps its lane as it wraps. If you place the lines yourself, just use `row.lanes`. Lay out again after each edit.
+`document.layout(lines, lane_height)` takes each line's height, and a box for each word or piece of a word, in whole units of your choice. It returns a row for each line, stacked from y = 0 with room for its lanes. A span keeps its lane as it wraps. If you place the lines yourself, just use `row.lanes`. Lay out again after each edit.
+
+A bar is as wide as its boxes, so don't give one box several words. A height that's out of range, such as 0, panics unless you check it with `Height.of`.
 
 `layout.pick(point, selected)` handles a click on a bar or on the text, and `layout.offset_at(point)` gives the offset for a drag or a resize.
 
-On a text of 300,000 words with 100,000 spans (test/book.stet), an ordinary edit takes microseconds, laying out every line takes about 80 ms, and listing every suggestion about 500 ms, even if the labeled passages begin alike (test/transcript.stet). `remove`, `unlink`, `links_of` and a merge each look at every link, so calling one for every span takes over a second with 20,000 links.
+On a text of 300,000 words with 100,000 spans (test/book.stet), an ordinary edit takes microseconds, laying out every line takes about 80 ms, and listing every suggestion about 500 ms, even if the labeled passages begin alike (test/transcript.stet). `remove`, `unlink`, `links_of` and a merge each look at every link, so calling one for every span takes about a second with 20,000 links.
 
 ## What's proved
 These hold for every document, including a restored one. Apart from the last, they're about calls that return.
