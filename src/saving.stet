@@ -92,6 +92,12 @@ fn Document.restore_span(edit self, span: Span) fails RestoreError {
 
   mark = Mark { label: span.label, passage: span.passage }
   @refuse_conflicts(mark, Set()) catch refusal { fail :bad_span(span.id, refusal) }
+
+  // This makes the proof quicker and steadier.
+  prove every _, other in @marks.by_id { not @rules.conflict(other, mark) } by {
+    conflicts_are_mutual(@rules, mark, other)
+  }
+
   @marks.put(span.id, mark)
 }
 
