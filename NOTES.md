@@ -6,7 +6,6 @@ SPEC.md is a brief, so these were decided here.
 - **Can marks with different labels merge?** No, since one of the labels would be lost.
 - **How rough may a drag be?** It takes every word that it touches, however slightly.
 - **What makes two phrases identical?** The same bytes, so case, accents and spacing all count.
-- **Which word does a click take where words touch, as in Chinese?** The one after its caret, so a click on the far half of a word's last character marks the next word. The alternative is a call on `Layout` that gives the word under a point.
 - **Should a box with several words be refused?** It's accepted, and a span on any of them is underlined for the box's whole width. Refusing would catch an app that passes whole lines, but also one whose text engine joins two words in a ligature.
 - **Should a bar say where its handles are?** It only says whether it has the span's start and end. In right-to-left text the start is on the right, and in mixed text it may be in the middle, which the app has to work out from its boxes.
 - **May a suggestion be accepted after its source was removed or relabeled?** Yes, with the label that it was listed with. The alternative is to refuse it.
@@ -21,6 +20,7 @@ SPEC.md is a brief, so these were decided here.
 6. A suggestion counts for nothing until it's accepted, and then it obeys the same rules as any mark.
 7. An id is never used again once its span is gone.
 8. A saved document restores, under the same words and rules, to the same spans and links and no others.
+9. A click on a word gives that word and no other, whichever way the text runs, and however the line's boxes were listed.
 
 ## Other rules
 - A drag of no length takes the word at its caret, or the later of two that touch. A drag that only covers a gap is refused.
@@ -32,7 +32,9 @@ SPEC.md is a brief, so these were decided here.
 - A mark that trims to a copy of an existing span is refused, unless it may merge.
 - The rules don't limit links, except that a span can't be linked to itself. A link that's made twice is kept once.
 - Of two stacked spans with the same length, a click picks the newer first.
-- A pointer goes to the nearest caret in its box, or to the right-hand one of two that are equally near. Where boxes overlap, it takes the leftmost of those that it's in.
+- A pointer goes to the nearest caret in its box, or to the right-hand one of two that are equally near.
+- Where boxes overlap, the leftmost of those that a point is in gives its caret and its word, even if that box has no word there.
+- Of boxes with the same left edge, the narrower counts as further left. Those in the very same place follow their text, with any right-to-left ones first.
 - A wrapped span keeps its lane even if the lanes nearer the text are empty. It changes lanes only when another bar has taken its place, which mixed text directions or overlapping boxes can cause.
 - Where a span's words aren't next to each other on a line, as in text of mixed directions, it gets a bar for each run.
 - A line or a lane is from 1 to 2^32 - 1 units high.

@@ -97,6 +97,17 @@ A bar is as wide as its boxes, so don't give one box several words. A height tha
 
 `layout.pick(point, selected)` handles a click on a bar or on the text, and `layout.offset_at(point)` gives the offset for a drag or a resize.
 
+To mark a word that's clicked, use `layout.word_at(point)`, since the nearest offset may be where the next word starts:
+
+```stet
+if layout.word_at(point) is some(word) {
+  _ = document.mark("Place", Drag { from: word.start, to: word.end })
+}
+```
+That also serves a drag so short that both of its ends give the same offset. Pass the point where it began.
+
+`word_at` gives the whole word, even from one piece of it. A box includes its left and top edges, but not its right and bottom ones. Within a box it goes by the character under the point, taking the bytes to be equally wide, and reading a right-to-left box from its right. It gives none between boxes, in a lane, on a blank line, off the layout, and on a character that's in no word.
+
 On a text of 300,000 words with 100,000 spans (test/book.stet), an ordinary edit takes microseconds, laying out every line takes about 80 ms, and listing every suggestion about 500 ms, even if the labeled passages begin alike (test/transcript.stet). `remove`, `unlink`, `links_of` and a merge each look at every link, so calling one for every span takes about a second with 20,000 links.
 
 ## What's proved

@@ -55,9 +55,12 @@ pub fn Row.lane_top(self, lane: Int) -> Int {
 pub fn Row.bottom(self) -> Int { @lane_top(@lanes.size) }
 
 // A picture of the document as it was when it was laid out. The rows are stacked from y = 0.
-pub type Layout { pub readonly rows: List<Row>, text: Text }
+pub type Layout {
+  pub readonly rows: List<Row>,
+  words: Words,  // Just those around its lines, so that laying out a screen doesn't copy a book's.
+}
   claim every row in @rows {
-    every box in row.line.boxes { is_part_of(@text, box.passage) }
+    every box in row.line.boxes { is_part_of(@words.text, box.passage) }
   }
   claim every row in @rows {
     every lane in row.lanes {
@@ -99,7 +102,17 @@ pub fn Document.layout(self, lines: [Line], lane_height: Height) -> Layout fails
     rows.push(row)
   }
 
-  Layout { rows, text: @words.text }
+  Layout { rows, words: @words.narrowed_to(extent(lines)) }
+}
+
+// Returns the shortest passage that contains every box. If there are none, it overlaps nothing.
+fn extent(lines: [Line]) -> Passage {
+  var passage = Passage { start: Int.max_value(), end: 0 }
+  for line in lines {
+    for box in line.boxes { passage = passage.joined(box.passage) }
+  }
+
+  passage
 }
 
 fn Document.is_drawable(self, box: TextBox) -> Bool {

@@ -1,6 +1,25 @@
-// Turning a pointer's position into an offset, for a drag or a resize.
+// Turning a pointer's position into a word for a click, or an offset for a drag or a resize.
 
 part of document
+
+// Returns the whole word that's drawn at a point, taking a box's bytes to be equally wide. Of boxes
+// that overlap there, the leftmost decides. Returns none if the point isn't on a word.
+pub fn Layout.word_at(self, point: Point) -> Passage? {
+  row = try @row_at(point.y)
+  if point.y >= row.lane_top(0) { return none }
+  box = try row.line.boxes
+    .filter(box => box.left <= point.x < box.right)
+    .min_by(box => box.screen_order())
+  byte = box.byte_at(point.x)
+  @words.touching(Passage { start: byte, end: byte + 1 }).first()
+}
+
+fn TextBox.byte_at(self, x: Int) -> Int {
+  proved require @left <= x < @right and 0 <= @passage.start < @passage.end
+
+  from_left = Int((i128(x) - @left) * (@passage.end - @passage.start) / (i128(@right) - @left))
+  if @is_right_to_left { @passage.end - 1 - from_left } else { @passage.start + from_left }
+}
 
 // Returns the caret offset nearest a point, taking a box's bytes to be equally wide. Above the
 // first line that's where the text begins, and on a blank line or below the last it's where the
@@ -8,7 +27,7 @@ part of document
 pub fn Layout.offset_at(self, point: Point) -> Int? {
   if @row_at(point.y) is some(row)
       and row.line.boxes.min_by(box => (box.distance(point.x), box.screen_order())) is some(box) {
-    return box.offset_at(@text, point.x)
+    return box.offset_at(@words.text, point.x)
   }
 
   if @rows.last_where(row => row.top <= point.y and not row.line.boxes.is_empty()) is some(above) {

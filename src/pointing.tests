@@ -1,7 +1,8 @@
-import ./document { Line, Point, TextBox }
+import ./document { Document, Layout, Line, Point, TextBox }
 import ./passage { Passage }
-import ./samples { sample, wrapped }
-import ./words { Drag }
+import ./rules { Rules }
+import ./samples { put, sample, wrapped }
+import ./words { Drag, Words }
 
 test "a drag between two points marks the words between them, across lines" {
   var document = sample("one two three four")
@@ -93,4 +94,83 @@ test "a point has an offset in a box of any size" (
   box = TextBox { passage, left: min(left, right), right: max(left, right), is_right_to_left }
   layout = sample("a bcd e").layout([Line { height: 1, boxes: [box] }], 1)
   expect layout.offset_at(Point { x, y: 0 }) is some(offset) and 2 <= offset <= 5
+}
+
+fn text_box(start: Int, end: Int, left: Int, right: Int) -> TextBox {
+  TextBox { passage: Passage { start, end }, left, right }
+}
+
+// Each box is one of the words.
+fn document_of(text: Str, boxes: [TextBox]) -> Document {
+  Document.new(Words.new(text, boxes.map(box => box.passage)), Rules.new())
+}
+
+// Describes the word at each point, as in "0-3 none".
+fn words_at(layout: Layout, points: [(Int, Int)]) -> Text {
+  points
+    .map(
+      ((x, y)) => layout.word_at(Point { x, y }).map(word => "{word.start}-{word.end}") else "none"
+    )
+    .join(" ")
+}
+
+test "a word includes its left edge and not its right, wherever the nearest caret is" {
+  boxes = [(0, 3), (3, 6), (6, 12), (12, 15), (15, 21)].map(
+    ((start, end)) => text_box(start, end, start / 3 * 16, end / 3 * 16)
+  )
+  layout = document_of("我在北京上夜班", boxes).layout([Line { height: 16, boxes }], 4)
+  expect words_at(layout, [(32, 8), (60, 8), (63, 8), (64, 8), (112, 8)])
+    == "6-12 6-12 6-12 12-15 none"
+  expect layout.offset_at(Point { x: 60, y: 8 }) == 12
+}
+
+test "there's no word in a gap, in a lane or off the layout" {
+  boxes = [(0, 3), (3, 4), (5, 6), (7, 11), (11, 12)].map(
+    ((start, end)) => text_box(start, end, start * 8, end * 8)
+  )
+  var document = document_of("Ada, I said.", boxes)
+  put(edit document, "Person", "Ada")
+  layout = document.layout([Line { height: 16, boxes }], 4)
+  expect words_at(layout, [(22, 0), (22, 15), (24, 8)]) == "0-3 0-3 3-4"
+  expect words_at(layout, [(36, 8), (22, 16), (22, -1), (22, 20)]) == "none none none none"
+}
+
+test "there's no word on a blank line, or in a layout with no lines" {
+  lines = List.filled(each(0, 1), Line { height: 16, boxes: [] })
+  expect words_at(sample().layout(lines, 4), [(0, 0)]) == "none"
+}
+
+test "any piece of a split word gives all of it, even if the rest isn't laid out" {
+  document = sample("overnight")
+  lines =
+    [text_box(0, 4, 0, 32), text_box(4, 9, 0, 40)].map(box => Line { height: 16, boxes: [box] })
+  expect words_at(document.layout(lines, 4), [(5, 8), (39, 20), (39, 8)]) == "0-9 0-9 none"
+  expect words_at(document.layout([lines[each(0, 1)]], 4), [(5, 8)]) == "0-9"
+}
+
+test "in a box of several words, the character under the point decides" {
+  is_right_to_left = each(false, true)
+  box = TextBox { ..text_box(0, 5, 0, 50), is_right_to_left }
+  layout = sample("ab cd").layout([Line { height: 16, boxes: [box] }], 4)
+  expect words_at(layout, [(19, 8), (20, 8), (29, 8), (30, 8)])
+    == if is_right_to_left { "3-5 none none 0-2" } else { "0-2 none none 3-5" }
+}
+
+test "of boxes that overlap, the leftmost decides, even where it has no word" {
+  var boxes = [text_box(0, 2, 0, 20), text_box(2, 3, 5, 30)].list()
+  if each(false, true) { boxes.reverse() }
+  layout = sample("a b").layout([Line { height: 16, boxes }], 4)
+  expect words_at(layout, [(9, 8), (19, 8), (20, 8)]) == "0-1 none 2-3"
+}
+
+test "a word is found in a box of any size" {
+  box = text_box(0, 3, Int.min_value(), Int.max_value())
+  layout = sample("a b").layout([Line { height: 16, boxes: [box] }], 4)
+  expect words_at(layout, [
+    (box.left, 0),
+    (0, 0),
+    (box.right - 1, 0),
+    (box.right, 0),
+    (box.left, Int.max_value()),
+  ]) == "0-1 none 2-3 none none"
 }

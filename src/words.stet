@@ -143,6 +143,11 @@ internal fn Words.touching(self, passage: Passage) -> [Passage] {
   if first < after_last { @list[first..after_last] } else { [] }
 }
 
+// Returns the same text, with only the words that overlap a passage.
+internal fn Words.narrowed_to(self, passage: Passage) -> Words {
+  Words { text: @text, list: @touching(passage) }
+}
+
 fn Words.around(self, passage: Passage) -> Passage? {
   touched = @touching(passage)
   Passage { start: (try touched.first()).start, end: (try touched.last()).end }

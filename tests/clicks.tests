@@ -5,11 +5,9 @@ import spans { Document, Drag, Layout, Line, Passage, Point, Rules, TextBox, Wor
 
 // Returns the passage that a click would mark.
 fn clicked(document: Document, layout: Layout, point: Point) -> Passage? {
-  offset = try layout.offset_at(point)
+  word = try layout.word_at(point)
   var trial = copy document
-  (trial.mark("Clicked", Drag { from: offset, to: offset }) catch :no_words {
-    return none
-  }).span.passage
+  trial.mark("Clicked", Drag { from: word.start, to: word.end }).span.passage
 }
 
 // Lays out one line with a box for each word, and returns the text that a click at each x marks.
@@ -59,7 +57,7 @@ fn random_document(edit rng: random.Rng) -> (Document, List<Passage>) {
     }
   }
 
-  var document = Document.new(Words.new(text, list), Rules.new())
+  var document = Document.new(Words.new(text, list), Rules.new(:overlapping))
   if rng.choice(list) is some(word) {
     _ = document.mark("Old", Drag { from: word.start, to: word.end })
   }
