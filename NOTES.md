@@ -1,15 +1,7 @@
 # Notes
 
 ## Open questions
-SPEC.md is a brief, so these were decided here.
-- **Which mark does a trim shorten?** The one being made or resized. A span that's already there is never cut to make room, since that would undo someone's work unasked.
-- **Can marks with different labels merge?** No, since one of the labels would be lost.
-- **How rough may a drag be?** It takes every word that it touches, however slightly.
-- **What makes two phrases identical?** The same bytes, so case, accents and spacing all count.
-- **Should a box with several words be refused?** It's accepted, and a span on any of them is underlined for the box's whole width. Refusing would catch an app that passes whole lines, but also one whose text engine joins two words in a ligature.
-- **Should a bar say where its handles are?** It only says whether it has the span's start and end. In right-to-left text the start is on the right, and in mixed text it may be in the middle, which the app has to work out from its boxes.
-- **May a suggestion be accepted after its source was removed or relabeled?** Yes, with the label that it was listed with. The alternative is to refuse it.
-- **Will a document have tens of thousands of links?** It's assumed not to, so links have no index. README.md gives the cost.
+None.
 
 ## Rules that must always hold
 1. Every span has at least one word. It starts where a word starts, and ends where a word ends.
@@ -21,23 +13,32 @@ SPEC.md is a brief, so these were decided here.
 7. An id is never used again once its span is gone.
 8. A saved document restores, under the same words and rules, to the same spans and links and no others.
 9. A click on a word gives that word and no other, whichever way the text runs, and however the line's boxes were listed.
+10. A handle lies on its own bar, at the box where its span really starts or ends.
 
 ## Other rules
+- A drag takes every word that it touches, however slightly.
 - A drag of no length takes the word at its caret, or the later of two that touch. A drag that only covers a gap is refused.
 - An end that's dragged to or past its span's other end is refused, and doesn't flip the span.
+- A trim shortens only the mark being made or resized. A span that's already there is never cut to make room.
+- Only equal labels merge.
 - Spans that only sit side by side don't conflict, so they never merge.
 - A new mark that merges takes the id of the oldest span that it absorbs. A resized span keeps its own.
 - An end that moves inward never merges.
 - Where a label nests in itself, a step that may merge can absorb a span around its own, and go on past that span's end, if there's no nearer place to stop.
 - A mark that trims to a copy of an existing span is refused, unless it may merge.
 - The rules don't limit links, except that a span can't be linked to itself. A link that's made twice is kept once.
+- Links need no index. README.md gives the cost.
 - Of two stacked spans with the same length, a click picks the newer first.
 - A pointer goes to the nearest caret in its box, or to the right-hand one of two that are equally near.
 - Where boxes overlap, the leftmost of those that a point is in gives its caret and its word, even if that box has no word there.
 - Of boxes with the same left edge, the narrower counts as further left. Those in the very same place follow their text, with any right-to-left ones first.
+- A box may hold several words. A span on any of them is underlined for the box's whole width.
+- A span's start handle is at the edge where reading begins, of the box that holds its first character. Its end handle is at the edge where reading stops, of the box that holds its last. If several of a bar's boxes hold that character, the leftmost decides.
 - A wrapped span keeps its lane even if the lanes nearer the text are empty. It changes lanes only when another bar has taken its place, which mixed text directions or overlapping boxes can cause.
 - Where a span's words aren't next to each other on a line, as in text of mixed directions, it gets a bar for each run.
 - A line or a lane is from 1 to 2^32 - 1 units high.
+- Identical phrases have the same bytes, so case, accents and spacing all count.
+- A suggestion can be accepted, with the label that it was listed with, after its source is removed or relabeled.
 - Suggestions are listed by where they start, then the longer first, and then by their source's id. If several spans would suggest the same mark, its source is the first of them in the text.
 - The package doesn't remember rejected suggestions. An app that hides them keeps its own set.
 - Saved spans are refused on a text whose checksum differs.
