@@ -93,7 +93,9 @@ If that doesn't make it fit, it's refused. Otherwise the `Outcome` has the span,
 ## Drawing
 `document.layout(lines, lane_height)` takes each line's height, and a box for each word or piece of a word, in whole units of your choice. It returns a row for each line, stacked from y = 0 with room for its lanes. A span keeps its lane as it wraps. If you place the lines yourself, just use `row.lanes`. Lay out again after each edit.
 
-A bar is as wide as its boxes, so don't give one box several words. A height that's out of range, such as 0, panics unless you check it with `Height.of`.
+A bar that has its span's start (`has_start`) gives that handle's x as `start_x`, and likewise `end_x`. A bar without that end gives none. Use these and not the bar's edges, since right-to-left text starts on the right, and in mixed text an end may be in the middle. Set `is_right_to_left` on the boxes of such text.
+
+A box may hold several words, but a bar is as wide as its boxes, and its handles are at their edges. A height that's out of range, such as 0, panics unless you check it with `Height.of`.
 
 `layout.pick(point, selected)` handles a click on a bar or on the text, and `layout.offset_at(point)` gives the offset for a drag or a resize.
 

@@ -12,6 +12,14 @@ fn TextBox.screen_order(self) -> (Int, Int, Int, Int) {
   (@left, @right, if @is_right_to_left { ~@passage.start } else { @passage.start }, @passage.end)
 }
 
+// The edge where reading the box begins, or where it stops.
+fn TextBox.edge(self, side: Side) -> Int {
+  match side {
+    :start => if @is_right_to_left { @right } else { @left }
+    :end => if @is_right_to_left { @left } else { @right }
+  }
+}
+
 pub type Height = Int where 0 < it < 1 << 32
 
 // One line of the wrapped text. Its boxes may be in any order.
@@ -28,8 +36,16 @@ BadBox is Shown {
 }
 
 // The part of a span that's on one line. `has_start` and `has_end` say whether the span's own ends
-// are in this bar, where they can be given handles.
-pub data Bar { span: Span, left: Int, right: Int, has_start: Bool, has_end: Bool }
+// are in this bar, and `start_x` and `end_x` say where to put the handles of those that are.
+pub data Bar {
+  span: Span,
+  left: Int,
+  right: Int,
+  has_start: Bool,
+  has_end: Bool,
+  start_x: Int? = none,
+  end_x: Int? = none,
+}
 
 // A line, and the lanes under it. Lane 0 is nearest the text, and its bars go from left to right.
 pub type Row {
@@ -171,12 +187,20 @@ fn Document.bars(self, line: Line) -> List<Bar> {
   bars
 }
 
+// A bar gets its boxes from left to right, so the leftmost one that has an end places its handle.
 fn Bar.extend(edit self, box: TextBox) {
   claim @span == old @span and @left == old @left and @right >= old @right and @right >= box.right
 
   @right = max(@right, box.right)
-  @has_start = @has_start or box.passage.start <= @span.passage.start
-  @has_end = @has_end or @span.passage.end <= box.passage.end
+  if not @has_start and box.passage.start <= @span.passage.start {
+    @has_start = true
+    @start_x = box.edge(:start)
+  }
+
+  if not @has_end and @span.passage.end <= box.passage.end {
+    @has_end = true
+    @end_x = box.edge(:end)
+  }
 }
 
 // Puts a bar in its preferred lane if there's room, or else in the first that has room, and returns

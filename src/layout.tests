@@ -89,6 +89,61 @@ test "boxes of no width in one place follow the direction of their text" {
   expect picture(document.layout([Line { height: 20, boxes }], 5)) == ["[Quote 0-10]"]
 }
 
+// Describes each bar's edges and its handles, as in "0-30 start 0 end none".
+fn handles(layout: Layout) -> List<Text> {
+  layout.rows.flat_map(row => row.lanes.join([])).map(bar => {
+    start = bar.start_x.map(x => "{x}") else "none"
+    end = bar.end_x.map(x => "{x}") else "none"
+    "{bar.left}-{bar.right} start {start} end {end}"
+  })
+}
+
+fn handles_in_mixed_text(phrase: Str) -> List<Text> {
+  var document = sample("see שלום עולם")
+  put(edit document, "Quote", phrase)
+  boxes = [
+    TextBox { ..box(0, 3, 0), right: 24 },
+    TextBox { ..box(4, 12, 72), right: 104, is_right_to_left: true },
+    TextBox { ..box(13, 21, 32), right: 64, is_right_to_left: true },
+  ]
+
+  handles(document.layout([Line { height: 16, boxes }], 4))
+}
+
+test "in right-to-left text, a span starts on the right and ends on the left" {
+  expect handles_in_mixed_text("שלום עולם") == ["32-104 start 104 end 32"]
+}
+
+test "in text of mixed directions, a handle may be in the middle of a bar, or on another" {
+  expect handles_in_mixed_text("see שלום עולם") == ["0-104 start 0 end 32"]
+  expect handles_in_mixed_text("see שלום") == ["0-24 start 0 end none", "72-104 start none end 72"]
+}
+
+test "a word that's split between lines has a handle on each" {
+  var document = sample("overnight")
+  put(edit document, "Theme", "overnight")
+  pieces = [TextBox { ..box(0, 4, 0), right: 32 }, TextBox { ..box(4, 9, 0), right: 40 }]
+  expect handles(document.layout(pieces.map(piece => Line { height: 16, boxes: [piece] }), 4))
+    == ["0-32 start 0 end none", "0-40 start none end 40"]
+}
+
+test "of several boxes that hold an end, the leftmost has the handle" {
+  var document = sample("a")
+  put(edit document, "Theme", "a")
+  is_right_to_left = each(false, true)
+  lefts = each([0, 20], [20, 0])
+  boxes = lefts.map(left => TextBox { ..box(0, 1, left), is_right_to_left })
+  expect handles(document.layout([Line { height: 16, boxes }], 4))
+    == [if is_right_to_left { "0-30 start 10 end 0" } else { "0-30 start 0 end 10" }]
+}
+
+test "a handle is at the edge of its box, even if that holds other words" {
+  var document = sample("a b c")
+  put(edit document, "Theme", "b")
+  expect handles(document.layout([Line { height: 16, boxes: [box(0, 5, 0)] }], 4))
+    == ["0-10 start 0 end 10"]
+}
+
 test "a box can't cut a character in two" {
   lines =
     [[box(0, 2, 0)], [each(box(0, 1, 0), box(1, 2, 0))]].map(boxes => Line { height: 20, boxes })

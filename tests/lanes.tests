@@ -1,5 +1,5 @@
-// Lays out random spans under random boxes, which may overlap, have no width and be in any order,
-// and compares the rows with those of a plain version that takes one span at a time.
+// Lays out random spans under random boxes, which may overlap, have no width, run either way and be
+// in any order, and compares the rows with those of a plain version that takes one span at a time.
 
 import random
 import spans {
@@ -26,7 +26,7 @@ fn random_line(edit rng: random.Rng) -> Line {
     start = rng.below(text.size)
     passage = Passage { start, end: min(start + 1 + rng.below(4), text.size) }
     left = rng.below(20) - 5
-    TextBox { passage, left, right: left + rng.below(8) }
+    TextBox { passage, left, right: left + rng.below(8), is_right_to_left: rng.chance(0.5) }
   })
 
   Line { height: 1 + rng.below(4), boxes }
@@ -38,7 +38,10 @@ fn has_byte(passage: Passage, at: Int) -> Bool { passage.start <= at < passage.e
 fn plain_bars(span: Span, line: Line) -> List<Bar> {
   passage = span.passage
   runs = line.boxes
-    .sorted_by(box => (box.left, box.right, box.passage.start, box.passage.end))
+    .sorted_by(box => {
+      start = if box.is_right_to_left { -box.passage.start } else { box.passage.start }
+      (box.left, box.right, not box.is_right_to_left, start, box.passage.end)
+    })
     .split_where(box => box.passage.end <= passage.start or passage.end <= box.passage.start)
   runs.filter_map(run => Bar {
     span,
@@ -46,6 +49,12 @@ fn plain_bars(span: Span, line: Line) -> List<Bar> {
     right: try run.map(box => box.right).max(),
     has_start: run.any(box => has_byte(box.passage, passage.start)),
     has_end: run.any(box => has_byte(box.passage, passage.end - 1)),
+    start_x: run
+      .first_where(box => has_byte(box.passage, passage.start))
+      .map(box => if box.is_right_to_left { box.right } else { box.left }),
+    end_x: run
+      .first_where(box => has_byte(box.passage, passage.end - 1))
+      .map(box => if box.is_right_to_left { box.left } else { box.right }),
   })
 }
 
