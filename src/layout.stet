@@ -70,11 +70,22 @@ pub fn Row.lane_top(self, lane: Int) -> Int {
 
 pub fn Row.bottom(self) -> Int { @lane_top(@lanes.size) }
 
+spec fn Row.exact_bottom(self) -> Int { @top + @line.height + @lanes.size * @lane_height }
+
+// Each row starts where the one above it ends, and so lies below all the earlier ones.
+spec fn are_stacked(rows: [Row]) -> Bool {
+  every j in 0..rows.size {
+    rows[j].top == (if j == 0 { 0 } else { rows[j - 1].exact_bottom() })
+      and every i in 0..j { rows[i].exact_bottom() <= rows[j].top }
+  }
+}
+
 // A picture of the document as it was when it was laid out. The rows are stacked from y = 0.
 pub type Layout {
   pub readonly rows: List<Row>,
   words: Words,  // Just those around its lines, so that laying out a screen doesn't copy a book's.
 }
+  claim are_stacked(@rows)
   claim every row in @rows {
     every box in row.line.boxes { is_part_of(@words.text, box.passage) }
   }
@@ -94,9 +105,25 @@ pub fn Document.layout(self, lines: [Line], lane_height: Height) -> Layout fails
     result.rows.size == lines.size and every at, row in result.rows { @is_drawn(lines[at], row) }
   }
 
+  // It has every word that its boxes show, and no word that the document doesn't have.
+  claim if succeeds {
+    every word in result.words.list { @words.list.has(word) }
+  }
+
+  claim if succeeds {
+    every line in lines {
+      every box in line.boxes {
+        every word in @words.list {
+          if word.overlaps(box.passage) { result.words.list.has(word) }
+        }
+      }
+    }
+  }
+
   var rows = List<Row>(), last_lanes = Map<SpanId, Size>()
   for number, line in lines {
     invariant rows.size == number and every at, row in rows { @is_drawn(lines[at], row) }
+    invariant are_stacked(rows)
 
     if line.boxes.find_where(box => not @is_drawable(box)) is some(index) {
       fail BadBox { line: number, index }
@@ -123,6 +150,10 @@ pub fn Document.layout(self, lines: [Line], lane_height: Height) -> Layout fails
 
 // Returns the shortest passage that contains every box. If there are none, it overlaps nothing.
 fn extent(lines: [Line]) -> Passage {
+  claim every line in lines {
+    every box in line.boxes { result.contains(box.passage) }
+  }
+
   var passage = Passage { start: Int.max_value(), end: 0 }
   for line in lines {
     for box in line.boxes { passage = passage.joined(box.passage) }

@@ -33,6 +33,11 @@ pub fn Layout.pick(self, point: Point, selected: SpanId? = none) -> SpanId? {
 }
 
 fn Layout.row_at(self, y: Int) -> read Row? {
+  claim if result is some(row) { @rows.has(row) and row.top <= y < row.exact_bottom() }
+  claim every row in @rows {
+    if row.top <= y < row.exact_bottom() { result == row }
+  }
+
   if y < 0 { return none }
   @rows.get(@rows.partition_point(row => row.bottom() <= y))
 }

@@ -5,6 +5,20 @@ part of document
 // Returns the whole word that's drawn at a point, taking a box's bytes to be equally wide. Of boxes
 // that overlap there, the leftmost decides. Returns none if the point isn't on a word.
 pub fn Layout.word_at(self, point: Point) -> Passage? {
+  claim if result is some(word) {
+    @words.list.has(word) and any row in @rows {
+      row.has_text_at(point.y) and any box in row.line.boxes { box.draws(word, point.x) }
+    }
+  }
+
+  claim every row in @rows {
+    every box in row.line.boxes {
+      if row.has_text_at(point.y) and row.line.is_leftmost_at(box, point.x) {
+        every word in @words.list { (result == word) == box.draws(word, point.x) }
+      }
+    }
+  }
+
   row = try @row_at(point.y)
   if point.y >= row.lane_top(0) { return none }
   box = try row.line.boxes
@@ -16,6 +30,9 @@ pub fn Layout.word_at(self, point: Point) -> Passage? {
 
 fn TextBox.byte_at(self, x: Int) -> Int {
   proved require @left <= x < @right and 0 <= @passage.start < @passage.end
+
+  claim @passage.start <= result < @passage.end
+  claim every passage: Passage { @draws(passage, x) == covers(passage, result) }
 
   from_left = Int((i128(x) - @left) * (@passage.end - @passage.start) / (i128(@right) - @left))
   if @is_right_to_left { @passage.end - 1 - from_left } else { @passage.start + from_left }
@@ -71,4 +88,21 @@ fn TextBox.offset_at(self, text: Str, x: Int) -> Int {
 
   nearest = if 2 * scaled_x < width * (before + after) { before } else { after }
   left_side + sign * nearest
+}
+
+spec fn Row.has_text_at(self, y: Int) -> Bool { @top <= y < @top + @line.height }
+
+spec fn Line.is_leftmost_at(self, box: TextBox, x: Int) -> Bool {
+  box.left <= x < box.right and every other in @boxes {
+    if other.left <= x < other.right { box.screen_order() <= other.screen_order() }
+  }
+}
+
+// Whether x is in the box, and in the share of its width that a passage's bytes take.
+spec fn TextBox.draws(self, passage: Passage, x: Int) -> Bool {
+  width = @right - @left
+  size = @passage.end - @passage.start
+  from = if @is_right_to_left { @passage.end - passage.end } else { passage.start - @passage.start }
+  to = from + passage.end - passage.start
+  @left <= x < @right and from * width <= (x - @left) * size < to * width
 }
