@@ -123,6 +123,7 @@ These hold for every document, including a restored one. Apart from the last, th
 - **Picking.** `document.pick` chooses a span whenever one covers the offset. It takes the shortest, or the next after the selected one, and the newer of two with the same length.
 - **Clicks.** `word_at` gives none unless the point is on a line's text and in a box. It gives a word exactly when that word is drawn at the point in the leftmost such box, taking the box's bytes to be equally wide. A layout has every word that its boxes show, and none that the document doesn't.
 - **Bars.** Rows are stacked from y = 0, with room for their lanes. Two bars in one lane never overlap. Each box has a bar under its whole width for every span that has text in it, and every bar belongs to a span of the document.
+- **Handles.** A bar has `start_x` exactly when it `has_start`. That x is where reading begins, in a box that's over the bar and holds the span's first character. Every box that holds that character has a bar under it with the start. The same goes for the end, at the edge where reading stops.
 - **Suggestions.** A suggestion repeats its source's label and phrase, on whole words where the rules allow it, and they're listed in reading order. Listing them can't change a document, since those calls only read it. Accepting one adds exactly its mark, and succeeds whenever `add` would.
 - **Saving.** Under the same words and rules, what `save` gives is never refused, and restores to the same spans and links and no others. Any other `Saved` is refused if it has another text's checksum, a bad id, or a span or link that breaks a rule, and otherwise comes back whole. The proof stops at that value, and doesn't cover its JSON.
 - **Crashes and hangs.** Every call ends, and no index, lookup or sum in the package can fail. That leaves five calls of `panic`. Four are checks on the package's own work, and it's only tested that they're never reached. The fifth is in `lane_top`, for a lane so far down that its position doesn't fit in an Int.
@@ -131,7 +132,7 @@ The laws about several calls are in proved.stet, and the other claims are beside
 
 ## What's only tested
 - Whether a conflicting mark is accepted after a trim or a merge, which part a trim keeps, which spans a merge absorbs, where a step lands if one word doesn't fit, which refusal an edit gets, and the order of spans and links. These are compared with a plain model, on random edits under random rules (tests/edits.tests). Steps are also compared with drags of the same end (tests/harms.tests).
-- That a bar reaches no further than its span's boxes, that their order doesn't matter, which lane it takes, where its handles are, and what `layout.pick` chooses. These are compared with a plain version, under random boxes (tests/lanes.tests).
+- That a bar reaches no further than its span's boxes, that their order doesn't matter, which lane it takes, which box has a handle if several hold the same end, and what `layout.pick` chooses. These are compared with a plain version, under random boxes (tests/lanes.tests).
 - That left-to-right text uses no more lanes than its deepest stack.
 - That no suggestion is missed or repeated, and that its source is the first matching span. These are compared with a search of every passage.
 - Which box counts as the leftmost, and that marking what `word_at` gives labels the word that was clicked. Clicks on random text and boxes are compared with what's drawn there (tests/clicks.tests).

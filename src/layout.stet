@@ -173,6 +173,7 @@ fn Document.bars(self, line: Line) -> List<Bar> {
 
   claim every bar in result { @get(bar.span.id) == bar.span and bar.left <= bar.right }
   claim every box in line.boxes { @is_underlined(box, result) }
+  claim every bar in result { bar.has_true_handles(line.boxes) }
 
   var bars = List<Bar>(), open_bars = Map<SpanId, Int>()
   boxes = line.boxes.sorted_by(box => box.screen_order())
@@ -183,6 +184,7 @@ fn Document.bars(self, line: Line) -> List<Bar> {
       every later in boxes[at..] { bar.left <= later.left }
     }
 
+    invariant every bar in bars { bar.has_true_handles(line.boxes) }
     invariant are_indexed(open_bars, bars)
 
     var still_open = Map<SpanId, Int>()
@@ -194,6 +196,7 @@ fn Document.bars(self, line: Line) -> List<Bar> {
         any bar in bars { bar.underlines(done, box) }
       }
 
+      invariant every bar in bars { bar.has_true_handles(line.boxes) }
       invariant are_indexed(open_bars, bars) and are_indexed(still_open, bars)
 
       index = open_bars.get(id) else {
@@ -269,11 +272,14 @@ fn insert_if_room(edit lane: List<Bar>, bar: Bar) -> Bool {
   true
 }
 
-// The row has this line, a bar under each box for every span that's in it, and only spans' bars.
+// The row has this line, a bar under each box for every span that's in it, and only spans' bars,
+// with their handles in the right places.
 spec fn Document.is_drawn(self, line: Line, row: Row) -> Bool {
   row.line == line
     and (every lane in row.lanes {
-      every bar in lane { @get(bar.span.id) == bar.span }
+      every bar in lane {
+        @get(bar.span.id) == bar.span and bar.has_true_handles(line.boxes)
+      }
     })
     and every box in line.boxes {
       every id, mark in @marks.by_id {
@@ -292,8 +298,34 @@ spec fn Document.is_underlined(self, box: TextBox, bars: [Bar]) -> Bool {
   }
 }
 
+// The bar is the span's, lies under the whole box, and has any end of the span that the box holds.
 spec fn Bar.underlines(self, id: SpanId, box: TextBox) -> Bool {
-  @span.id == id and @left <= box.left and box.right <= @right
+  @span.id == id
+    and @is_under(box)
+    and (if covers(box.passage, @span.passage.start) { @has_start })
+    and (if covers(box.passage, @span.passage.end - 1) { @has_end })
+}
+
+spec fn Bar.is_under(self, box: TextBox) -> Bool { @left <= box.left and box.right <= @right }
+
+// It has a handle for just the ends that it has, each at the edge of a box that holds that end.
+spec fn Bar.has_true_handles(self, boxes: [TextBox]) -> Bool {
+  @has_start == (@start_x is not none)
+    and @has_end == (@end_x is not none)
+    and (if @start_x is some(x) {
+      any box in boxes {
+        @is_under(box)
+          and covers(box.passage, @span.passage.start)
+          and x == (if box.is_right_to_left { box.right } else { box.left })
+      }
+    })
+    and if @end_x is some(x) {
+      any box in boxes {
+        @is_under(box)
+          and covers(box.passage, @span.passage.end - 1)
+          and x == (if box.is_right_to_left { box.left } else { box.right })
+      }
+    }
 }
 
 spec fn Row.shows(self, bar: Bar) -> Bool {
