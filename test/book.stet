@@ -3,7 +3,7 @@
 
 import json
 import random
-import spans { Document, Drag, Line, Link, Mark, Rules, Saved, SpanId, TextBox, Words }
+import spans { Document, Drag, Line, Link, Mark, Point, Rules, Saved, SpanId, TextBox, Words }
 
 const word_count = 300_000
 const words_per_line = 12
@@ -58,6 +58,14 @@ fn main() {
 
   layout = timed("lay out every line", () => document.layout(lines(words), 4))
   confirm("each line has two lanes", layout.rows.all(row => row.lanes.size == 2))
+
+  clicked = timed("click on the far edge of every word", () => {
+    layout.rows.flat_map(row => {
+      row.line.boxes.filter_map(box => layout.word_at(Point { x: box.right - 1, y: row.top }))
+    })
+  })
+
+  confirm("each click gives its own word", clicked == words.list)
 
   suggestions = timed("suggest from every span", () => document.suggestions())
   confirm("most other words repeat a Term", term_count < suggestions.size <= 2 * term_count)
