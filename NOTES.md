@@ -7,13 +7,15 @@ None.
 1. Every span has at least one word. It starts where a word starts, and ends where a word ends.
 2. No two spans overlap in a way that the rules forbid.
 3. No link points at a span that's gone.
-4. No work is lost: a refused edit changes nothing, and an accepted one changes only the span that it's about and those that it reports as merged. A removal or a merge reports each link that it drops, and no edit invents one.
+4. No work is lost: a refused edit changes nothing, and an accepted one, unless it's a correction, changes only the span that it's about and those that it reports as merged. A correction reports each span that it removes. A removal, a merge or a correction reports each link that it drops, and no edit invents one.
 5. Two bars in one lane never overlap.
-6. A suggestion counts for nothing until it's accepted, and then it obeys the same rules as any mark.
+6. A suggestion counts for nothing until it's accepted, and then it obeys the same rules as any mark. It never labels a phrase other than the one that it was listed for.
 7. An id is never used again once its span is gone.
 8. A saved document restores, under the same words and rules, to the same spans and links and no others.
 9. A click on a word gives that word and no other, whichever way the text runs, and however the line's boxes were listed.
 10. A handle lies on its own bar, at the box where its span really starts or ends.
+11. A span stays on the text that it labeled. If no correction touches it and its word boundaries are unchanged, it has exactly the phrase that it had.
+12. Only a correction changes the words, and no call changes the rules.
 
 ## Other rules
 - A drag takes every word that it touches, however slightly.
@@ -41,4 +43,9 @@ None.
 - A suggestion can be accepted, with the label that it was listed with, after its source is removed or relabeled.
 - Suggestions are listed by where they start, then the longer first, and then by their source's id. If several spans would suggest the same mark, its source is the first of them in the text.
 - The package doesn't remember rejected suggestions. An app that hides them keeps its own set.
+- After a correction, a span takes only the words that share a character with its text, and not one that just sits beside it.
+- A span that's lost counts for nothing in a correction's conflicts.
+- A correction reports a changed span as it is now, and compares phrases by their bytes. So replacing a word by itself reports nothing.
+- A suggestion doesn't move with a correction. If its passage holds its phrase again, it can be accepted, even if that's another occurrence.
+- A suggestion whose phrase has changed is refused for that, before its boundaries or conflicts are looked at.
 - Saved spans are refused on a text whose checksum differs.
