@@ -7,6 +7,7 @@ pub module
 must only panic explicitly
 must terminate
 
+import ./src/alignment
 import ./src/document
 import ./src/marks
 import ./src/passage
@@ -33,6 +34,11 @@ pub type OnConflict = document.OnConflict
 pub type Outcome = document.Outcome
 pub type Suggestion = document.Suggestion
 pub type Refusal = document.Refusal
+
+pub type Correction = alignment.Correction
+pub type CorrectionError = alignment.CorrectionError
+pub type OnLost = document.OnLost
+pub type Corrected = document.Corrected
 
 pub type Line = document.Line
 pub type TextBox = document.TextBox

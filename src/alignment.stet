@@ -1,5 +1,6 @@
 // How a corrected text lines up with the text that it came from.
 
+import ./marks { SpanId }
 import ./passage { Passage }
 
 // A passage of the old text, and what replaces it. An empty passage inserts, and an empty
@@ -12,6 +13,8 @@ pub type CorrectionError =
   // the previous one ends.
   | bad_correction(Int)
   | wrong_text
+  | lost(List<SpanId>)      // The spans that would have no words.
+  | conflict(List<SpanId>)  // Every span that would break the rules with another.
 
 CorrectionError is Shown {
   fn text(self) -> Text {
@@ -19,6 +22,8 @@ CorrectionError is Shown {
       :bad_correction(index) =>
         "correction {index} has to be on whole characters of the text, after the previous one"
       :wrong_text => "the text isn't what the corrections produce"
+      :lost(ids) => "{ids.size.with_noun("span", "spans")} would have no words"
+      :conflict(ids) => "the rules don't allow the way that {ids.size} spans would overlap"
     }
   }
 }

@@ -1,6 +1,4 @@
-fn fix(start: Int, end: Int, replacement: Str) -> Correction {
-  Correction { passage: Passage { start, end }, replacement }
-}
+import ./samples { fix }
 
 // Returns what becomes of the "cde" in "abcdefg".
 fn carried(corrections: [Correction], new_text: Str) -> Text? {

@@ -1,5 +1,6 @@
 // A text with its spans and links. Every change to them goes through this module.
 
+part correcting
 part layout
 part links
 part merging
@@ -14,6 +15,7 @@ part trimming
 
 import crc
 import json { Json }
+import ./alignment { Alignment, Correction, CorrectionError }
 import ./marks { Marks, SpanId }
 import ./passage { Passage, Side, is_part_of }
 import ./rules { Mark, Rules, conflicts_are_mutual }
@@ -67,9 +69,8 @@ pub type Document {
     @marks.by_id.has(link.from) and @marks.by_id.has(link.to) and link.from != link.to
   }
   // These cover every edit, including any that's added later.
-  claim every pub method {
-    identical(@words, old @words) and identical(@rules, old @rules)
-  }
+  claim every pub method except [correct] { identical(@words, old @words) }
+  claim every pub method { identical(@rules, old @rules) }
   claim every pub method {
     every id: SpanId {
       if (old self).has_used(id) {

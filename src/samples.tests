@@ -1,5 +1,6 @@
 // A small document, and ways to name its passages by their text.
 
+import ./alignment { Correction }
 import ./document { Document, Line, TextBox }
 import ./marks { SpanId }
 import ./passage { Passage }
@@ -15,8 +16,14 @@ pub fn sample_rules() -> Rules {
   rules
 }
 
+pub fn spaced(text: Str) -> Words { Words.split_where(text, char => char == ' ') }
+
 pub fn sample(text: Str = "a b c d e f g h") -> Document {
-  Document.new(Words.split_where(text, char => char == ' '), sample_rules())
+  Document.new(spaced(text), sample_rules())
+}
+
+pub fn fix(start: Int, end: Int, replacement: Str) -> Correction {
+  Correction { passage: Passage { start, end }, replacement }
 }
 
 // The first place where the text has this phrase.

@@ -1,0 +1,146 @@
+import ./document { Corrected, Document, Link, OnLost, Span }
+import ./marks { SpanId }
+import ./passage { Passage }
+import ./rules { Rules }
+import ./samples { fix, over, put, sample, spaced, summary, wrapped }
+import ./words { Words }
+
+fn span(id: Int, label: Str, start: Int, end: Int) -> Span {
+  Span { id: SpanId(id), label, passage: Passage { start, end } }
+}
+
+const works = Link { from: SpanId(1), kind: "works", to: SpanId(2) }
+
+fn interview() -> Document {
+  var document = sample("I met Ada on the nite shift")
+  put(edit document, "Person", "Ada")
+  put(edit document, "Work", "nite shift")
+  document.link(works)
+  document
+}
+
+test "a span gains the replacements within it, and keeps its link" {
+  var document = interview()
+  words = spaced("I met Participant 1 on the night shift")
+  report = document.correct([fix(6, 9, "Participant 1"), fix(17, 21, "night")], words)
+  expect document.spans() == [span(1, "Person", 6, 19), span(2, "Work", 27, 38)]
+  expect report == Corrected { changed: document.spans() } and document.links() == [works]
+
+  expect Document.restore(words, document.rules, document.save()).spans() == document.spans()
+  earlier = interview().save()
+  expect Document.restore(words, document.rules, earlier) fails :different_text
+  expect Document.restore(interview().words, document.rules, earlier).spans() == earlier.spans
+}
+
+test "a span that only moved isn't reported" {
+  var document = interview()
+  words = spaced("I met Zoë Ada on the nite shift again")
+  expect document.correct([fix(6, 6, "Zoë "), fix(27, 27, " again")], words) == Corrected {}
+  expect document.spans() == [span(1, "Person", 11, 14), span(2, "Work", 22, 32)]
+  expect summary(document) == "Person(Ada) Work(nite shift)"
+}
+
+test "a span gains an insertion inside it, and the rest of a word that grew" {
+  var document = interview()
+  words = spaced("I met Adam on the nite long shift")
+  report = document.correct([fix(9, 9, "m"), fix(22, 22, "long ")], words)
+  expect document.spans() == [span(1, "Person", 6, 10), span(2, "Work", 18, 33)]
+  expect summary(document) == "Person(Adam) Work(nite long shift)"
+  expect report == Corrected { changed: document.spans() }
+}
+
+test "a span loses what it shared with a correction, and sheds the gap" {
+  var document = interview()
+  report = document.correct([fix(13, 21, "a day")], spaced("I met Ada on a day shift"))
+  expect report == Corrected { changed: [span(2, "Work", 19, 24)] }
+  expect summary(document) == "Person(Ada) Work(shift)"
+}
+
+test "a lost span refuses the correction, unless it may be removed" {
+  var document = interview()
+  words = spaced("I was on the nite shift")
+  expect document.correct([fix(2, 9, "was")], words) fails :lost([SpanId(1)])
+  expect document.words.text == interview().words.text and document.save() == interview().save()
+
+  expect document.correct([fix(2, 9, "was")], words, :remove)
+    == Corrected { removed: [span(1, "Person", 6, 9)], dropped_links: [works] }
+  expect document.spans() == [span(2, "Work", 13, 23)] and document.links() == []
+  expect put(edit document, "Person", "I") == SpanId(3)
+}
+
+// Labels "night" with A, and "shift" with this.
+fn night_shift(rules: Rules, second: Str) -> Document {
+  var document = Document.new(spaced("night shift"), rules)
+  put(edit document, "A", "night")
+  put(edit document, second, "shift")
+  document
+}
+
+test "spans that would break the rules or be the same mark are a conflict" {
+  var document = each(night_shift(Rules.new(), "B"), night_shift(Rules.new(:overlapping), "A"))
+  expect document.correct([fix(5, 6, "")], spaced("nightshift"), each(OnLost.all)) fails :conflict([
+    SpanId(1),
+    SpanId(2),
+  ])
+}
+
+test "spans that may overlap can end up on one word" {
+  var document = night_shift(Rules.new(:overlapping), "B")
+  report = document.correct([fix(5, 6, "")], spaced("nightshift"))
+  expect document.spans() == [span(1, "A", 0, 10), span(2, "B", 0, 10)]
+  expect report == Corrected { changed: document.spans() }
+}
+
+test "bad corrections and the wrong text are refused, and no corrections just change the words" {
+  var document = sample("café au lait")
+  put(edit document, "Drink", "café")
+  same = copy document.words
+  expect document.correct([fix(4, 5, "e")], same) fails :bad_correction(0)
+  expect document.correct([fix(0, 5, "tea"), fix(3, 8, "")], same) fails :bad_correction(1)
+  expect document.correct([fix(0, 5, "tea")], spaced("tea au lai")) fails :wrong_text
+
+  words = Words.new(same.text, [Passage { start: 0, end: 8 }, Passage { start: 9, end: 13 }])
+  expect document.correct([], words) == Corrected { changed: [span(1, "Drink", 0, 8)] }
+  expect summary(document) == "Drink(café au)"
+}
+
+test "lost spans are named before conflicts, and both in their old reading order" {
+  var document = sample("a b c d e f")
+  for word in ["f", "e", "d", "c", "b", "a"] { put(edit document, "Place", word) }
+  corrections = [fix(0, 4, ""), fix(5, 6, ""), fix(7, 8, "")]
+  expect document.correct(corrections, spaced("cde f")) fails :lost([SpanId(6), SpanId(5)])
+  expect document.correct(corrections, spaced("cde f"), :remove) fails :conflict([
+    SpanId(4),
+    SpanId(3),
+    SpanId(2),
+  ])
+}
+
+test "a span whose word is deleted from the middle of a new word is lost" {
+  var document = sample("a b c")
+  id = put(edit document, "Place", "b")
+  expect document.correct([fix(1, 2, ""), fix(2, 3, ""), fix(3, 4, "")], spaced("ac")) fails :lost([
+    id,
+  ])
+}
+
+test "every span can be removed along with the whole text" {
+  var document = interview()
+  expect document.correct([fix(0, 27, "")], spaced(""), :remove)
+    == Corrected { removed: interview().spans(), dropped_links: [works] }
+  expect document.correct([fix(0, 0, "new")], spaced("new")) == Corrected {}
+  expect put(edit document, "Place", "new") == SpanId(3)
+}
+
+test "editing, picking and layout work on the corrected text" {
+  var document = interview()
+  filler = "very ".repeat(60)  // This takes the spans into other blocks of the index.
+  _ = document.correct([fix(2, 2, filler)], spaced("I {filler}met Ada on the nite shift"))
+  expect document.pick(6) is none and document.pick(306) == SpanId(1)
+  expect document.mark("Place", over(document, "Ada on")) fails :conflict([SpanId(1)])
+  _ = document.step(SpanId(2), :start, :earlier)
+  expect summary(document) == "Person(Ada) Work(the nite shift)"
+
+  rows = document.layout(wrapped(document, 62), 5).rows
+  expect rows[0].lanes.is_empty() and rows[1].lanes[0].map(bar => bar.left) == [0, 70]
+}
