@@ -37,6 +37,7 @@ pub type Refusal =
   | edge_of_text
   | self_link
   | out_of_ids
+  | phrase_changed  // A suggestion's passage no longer holds the phrase that it was listed for.
 
 Refusal is Shown {
   fn text(self) -> Text {
@@ -49,6 +50,7 @@ Refusal is Shown {
       :edge_of_text => "there are no more words that way"
       :self_link => "a span can't be linked to itself"
       :out_of_ids => "the document has no span ids left"
+      :phrase_changed => "the suggested phrase is no longer there"
     }
   }
 }

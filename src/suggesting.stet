@@ -4,7 +4,8 @@
 part of document
 
 // A mark that could be added, since `source` has the same label on the same phrase.
-pub data Suggestion { mark: Mark, source: SpanId }
+// The suggestions from one source share their `phrase`, since a long one may have many repeats.
+pub data Suggestion { mark: Mark, source: SpanId, phrase: Frozen<Text> }
 
 // Returns the suggestions that come from one span, in reading order.
 pub fn Document.suggestions_from(self, id: SpanId) -> List<Suggestion> fails Refusal {
@@ -34,17 +35,23 @@ pub fn Document.suggestions(self) -> List<Suggestion> {
   @suggest(sources.values())
 }
 
-// Makes a suggestion a span. It's checked again, since the document may have changed, and since
-// two suggestions may conflict with each other.
+// Makes a suggestion a span. It's checked again, since the text or the spans may have changed, and
+// since two suggestions may conflict with each other.
 pub fn Document.accept(edit self, suggestion: Suggestion) -> Span fails Refusal {
   claim if (old self).is_fair(suggestion) and old @next_id < Int.max_value() { succeeds }
-  claim succeeds == (old self).has_room_for(suggestion.mark)
+  claim succeeds
+    == ((old self).has_room_for(suggestion.mark) and (old self).still_has_phrase(suggestion))
   claim if fails { identical(self, old self) }
   claim if succeeds {
     adds_only(old self, self, result) and result.mark() == suggestion.mark
   }
 
   claim identical(@link_set, old @link_set)
+
+  passage = suggestion.mark.passage
+  if @words.text.slice(passage.start, passage.end) != suggestion.phrase.value {
+    fail :phrase_changed
+  }
 
   @add(suggestion.mark)
 }
@@ -58,10 +65,12 @@ fn Document.suggest(self, sources: [SpanId]) -> List<Suggestion> {
 
   by_phrase = sources.sorted_by(id => @bytes_of(@marks.by_id[id].passage))
   phrases = by_phrase.map(id => @bytes_of(@marks.by_id[id].passage))
+  texts = by_phrase.map(id => Frozen.of(copy @text_of(@marks.by_id[id].passage)))
   var found = List<Suggestion>()
   for word in @words.list {
     for at in find_prefixes(phrases, @words.text.bytes[word.start..]) {
-      if @suggestion_at(word.start, by_phrase[at]) is some(suggestion) { found.push(suggestion) }
+      mark = @repeat_at(word.start, by_phrase[at]) else continue
+      found.push(Suggestion { mark, source: by_phrase[at], phrase: texts[at] })
     }
   }
 
@@ -86,10 +95,10 @@ fn find_prefixes(phrases: [[u8]], text: [u8]) -> List<Int> {
   found
 }
 
-fn Document.suggestion_at(self, start: Int, source: SpanId) -> Suggestion? {
+fn Document.repeat_at(self, start: Int, source: SpanId) -> Mark? {
   proved require @marks.by_id.has(source) and 0 <= start <= @words.text.size
 
-  claim if result is some(suggestion) { @is_fair(suggestion) and suggestion.source == source }
+  claim if result is some(mark) { @is_free_repeat(mark, source) }
 
   original = @marks.by_id[source]
   phrase = @bytes_of(original.passage)
@@ -98,7 +107,7 @@ fn Document.suggestion_at(self, start: Int, source: SpanId) -> Suggestion? {
   if not @words.allows(passage) { return none }
 
   mark = Mark { label: original.label, passage }
-  if @conflicts(mark, Set()).is_empty() { Suggestion { mark, source } } else { none }
+  if @conflicts(mark, Set()).is_empty() { mark } else { none }
 }
 
 fn Document.bytes_of(self, passage: Passage) -> [u8] {
@@ -107,10 +116,25 @@ fn Document.bytes_of(self, passage: Passage) -> [u8] {
   @words.text.bytes[passage.start..passage.end]
 }
 
-// The suggestion repeats its source's label and phrase, on whole words where the rules allow it.
+fn Document.text_of(self, passage: Passage) -> Str {
+  proved require @words.is_whole_words(passage)
+
+  @words.text[passage.start..passage.end]
+}
+
 spec fn Document.is_fair(self, suggestion: Suggestion) -> Bool {
-  mark = suggestion.mark
-  source = @marks.by_id.get(suggestion.source) else return false
+  @is_free_repeat(suggestion.mark, suggestion.source) and @still_has_phrase(suggestion)
+}
+
+spec fn Document.still_has_phrase(self, suggestion: Suggestion) -> Bool {
+  passage = suggestion.mark.passage
+  0 <= passage.start <= passage.end <= @words.text.size
+    and @words.text.bytes[passage.start..passage.end] == suggestion.phrase.value.bytes
+}
+
+// The mark repeats a span's label and phrase, on whole words where the rules allow it.
+spec fn Document.is_free_repeat(self, mark: Mark, id: SpanId) -> Bool {
+  source = @marks.by_id.get(id) else return false
   text = @words.text.bytes
   @words.is_whole_words(mark.passage)
     and mark.label == source.label

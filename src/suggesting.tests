@@ -2,7 +2,7 @@ import ./document { Document, Span, Suggestion }
 import ./marks { SpanId }
 import ./passage { Passage }
 import ./rules { Mark }
-import ./samples { put, sample, sample_rules, summary, wrapped }
+import ./samples { fix, put, sample, sample_rules, spaced, summary, wrapped }
 import ./words { Drag, Words }
 
 fn starts(suggestions: [Suggestion]) -> List<Int> {
@@ -13,7 +13,8 @@ test "only the same phrase on whole words is suggested" {
   var document = sample("Ada met Adam ada Nevada Ada")
   ada = put(edit document, "Person", "Ada")
   mark = Mark { label: "Person", passage: Passage { start: 24, end: 27 } }
-  expect document.suggestions_from(ada) == [Suggestion { mark, source: ada }]
+  expect document.suggestions_from(ada)
+    == [Suggestion { mark, source: ada, phrase: Frozen.of("Ada") }]
   expect document.suggestions_from(SpanId(9)) fails :no_such_span(SpanId(9))
 }
 
@@ -70,6 +71,44 @@ test "of two suggestions that conflict, only one can be accepted" {
   expect document.accept(first) fails :conflict([accepted])
 }
 
+test "a suggestion from before a correction is refused if its passage has another phrase" {
+  var document = sample("Ada met Ada and Ada")
+  put(edit document, "Person", "Ada")
+  [second, third] = document.suggestions() else panic("there are two")
+  _ = document.correct([fix(16, 16, "Eve and ")], spaced("Ada met Ada and Eve and Ada"))
+  expect document.accept(third) fails :phrase_changed
+  expect document.accept(second).passage == Passage { start: 8, end: 11 }
+  expect document.suggestions().map(suggestion => suggestion.mark.passage)
+    == [Passage { start: 24, end: 27 }]
+}
+
+test "an old suggestion is refused if its passage is now off the text, or splits a character" {
+  var document = sample("Ada met Ada")
+  put(edit document, "Person", "Ada")
+  [suggestion] = document.suggestions() else panic("there's one")
+  ending = each("", "Al", "Adé")
+  _ = document.correct([fix(8, 11, ending)], spaced("Ada met {ending}"))
+  expect document.accept(suggestion) fails :phrase_changed
+}
+
+test "an old suggestion is refused if its phrase is now part of a longer word" {
+  var document = sample("Ada met Ada")
+  put(edit document, "Person", "Ada")
+  [suggestion] = document.suggestions() else panic("there's one")
+  _ = document.correct([fix(11, 11, "m")], spaced("Ada met Adam"))
+  expect document.accept(suggestion) fails :off_boundary
+}
+
+test "an old suggestion goes by the phrase it was listed for, and not by its source's new one" {
+  var document = sample("Ada met Ada and Ada")
+  put(edit document, "Person", "Ada")
+  [second, third] = document.suggestions() else panic("there are two")
+  _ = document.correct([fix(0, 3, "Eve"), fix(8, 11, "Eve")], spaced("Eve met Eve and Ada"))
+  expect document.accept(second) fails :phrase_changed
+  _ = document.accept(third)
+  expect summary(document) == "Person(Eve) Person(Ada)"
+}
+
 type Word = a | aa | aaaaaaaa
 type Label = quote | person
 
@@ -86,12 +125,13 @@ fn plain_suggestions(document: Document, sources: [Span]) -> List<Suggestion> {
     for last in reverse list[at..] {
       var here = List<Suggestion>()
       for span in sources {
-        if document.words.text[first.start..last.end] != document.phrase(span.id) { continue }
+        phrase = document.words.text[first.start..last.end]
+        if phrase != document.phrase(span.id) { continue }
         var trial = copy document
         mark = Mark { label: span.label, passage: first.joined(last) }
         _ = trial.add(mark) catch :conflict(_) { continue }
         if not here.any(other => other.mark == mark) {
-          here.push(Suggestion { mark, source: span.id })
+          here.push(Suggestion { mark, source: span.id, phrase: Frozen.of(copy phrase) })
         }
       }
 
