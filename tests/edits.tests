@@ -2,8 +2,8 @@
 
 import random
 import spans {
-  Document, Drag, Link, OnConflict, Outcome, Passage, Refusal, Relation, Rules, Side, Span, SpanId,
-  Words,
+  Correction, Document, Drag, Link, OnConflict, Outcome, Passage, Refusal, Relation, Rules, Side,
+  Span, SpanId, Words,
 }
 import ./model { Item, Model, Placed, word_count }
 
@@ -103,6 +103,25 @@ fn link_both(edit rng: random.Rng, edit document: Document, edit model: Model) {
   model.links.retain(other => other != unwanted)
 }
 
+// The words are in the same places afterward, since every other one is alike.
+fn correct_both(edit rng: random.Rng, edit document: Document, edit model: Model) {
+  first_cut = rng.below(word_count - 1)
+  cut = Passage { start: word(first_cut).start, end: word(first_cut + 2).start }
+  corrections = [
+    Correction { passage: cut, replacement: "" },
+    Correction { passage: Passage { start: 500, end: 500 }, replacement: "x".repeat(100) },
+  ]
+
+  var corrected = copy model
+  dropped_links = corrected.cut_two_words(first_cut)
+  if corrected.has_conflict() {
+    expect document.correct(corrections, document.words, :remove) fails :conflict(_)
+  } else {
+    expect document.correct(corrections, document.words, :remove).dropped_links == dropped_links
+    model = corrected
+  }
+}
+
 type Answer<T> = accepted(T) | refused(Refusal)
 
 fn answer<T>(change: fn() -> T fails Refusal) -> Answer<T> {
@@ -144,11 +163,12 @@ fn expect_same(document: Document, model: Model) {
 test "a document agrees with the model after every edit" (seed: u64) {
   var rng = random.new(seed)
   var (document, model) = start(edit rng)
-  for _ in 0..100 {
-    match rng.below(20) {
+  for _ in 0..105 {
+    match rng.below(21) {
       0..=4 => mark_both(edit rng, edit document, edit model)
       5..=12 => change_both(edit rng, edit document, edit model)
       13..=18 => link_both(edit rng, edit document, edit model)
+      19 => correct_both(edit rng, edit document, edit model)
       else => document = Document.restore(document.words, document.rules, document.save())
     }
 

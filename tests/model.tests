@@ -188,6 +188,24 @@ pub fn Model.step(edit self, id: SpanId, side: Side, by: Int, may_merge: Bool) -
   }
 }
 
+// Cuts two words out of the text, and adds two at its end. Returns the links that are dropped.
+pub fn Model.cut_two_words(edit self, first_cut: Int) -> List<Link> {
+  links = copy @links
+  for item in replace(edit @items, []) {
+    kept = item.words().keys().filter(word => word < first_cut or word >= first_cut + 2)
+    moved = kept.map(word => if word < first_cut { word } else { word - 2 })
+    if moved.min() is some(first) and moved.max() is some(last) {
+      @items.push(Item { ..item, first, last })
+    } else {
+      @links.retain(link => Int(link.from) != item.id and Int(link.to) != item.id)
+    }
+  }
+
+  links.filter(link => not @links.has(link))
+}
+
+pub fn Model.has_conflict(self) -> Bool { @items.any(a => @items.any(b => @conflicts(a, b))) }
+
 pub fn Model.link(edit self, link: Link) fails Refusal {
   if @get(link.from) == @get(link.to) { fail :self_link }
   @links.push_unique(link)
