@@ -1,5 +1,5 @@
 # spans
-A Stet package for labeling passages of text, as when coding interviews. You supply the words, the rules about which labels may overlap, and where each line's words are drawn. It snaps drags to words, trims, merges or refuses conflicting marks, links spans, stacks their bars in lanes, and suggests marks on identical phrases. It draws nothing and does no input or output.
+A Stet package for labeling passages of text, as when coding interviews. You supply the words, the rules about which labels may overlap, and where each line's words are drawn. It snaps drags to words, trims, merges or refuses conflicting marks, links spans, stacks their bars in lanes, suggests marks on identical phrases, and keeps the spans on their text when it's corrected. It draws nothing and does no input or output.
 
     I first met Ada Lovelace on the night shift. She said the
                 [Person----]        [Work-----]           [Q-
@@ -51,7 +51,7 @@ It prints:
     Person: x 160 to 184, y 16
     Person: x 0 to 24, y 20
 
-**Offsets count UTF-8 bytes,** and a passage stops before its `end`. Convert any that come from JavaScript or Python. The text is fixed for the life of a document.
+**Offsets count UTF-8 bytes,** and a passage stops before its `end`. Convert any that come from JavaScript or Python. The text and its words only change if you correct them.
 
 ## Rules
 Any text can be a label. `Rules.new()` keeps all spans apart, and `Rules.new(:overlapping)` lets different labels overlap freely, as qualitative coding usually does. `rules.set(first, relation, second)` makes an exception, which may be for a label and itself.
@@ -78,7 +78,7 @@ An edit that can't be made fails with a `Refusal`, which names any spans that ar
 | `link(link)`, `unlink(link)` | Adds or removes a link, which has a direction and a kind. |
 | `spans()`, `get(id)`, `phrase(id)`, `overlapping(passage)`, `links()`, `links_of(id)` | Read what's there. |
 | `pick(offset, selected)` | Chooses the shortest span at an offset, or the next one after `selected`, so that repeated clicks go through a stack. |
-| `suggestions()`, `suggestions_from(id)`, `accept(suggestion)` | List the repeats of labeled phrases that the rules would allow, and make one a span. |
+| `suggestions()`, `suggestions_from(id)`, `accept(suggestion)` | List the repeats of labeled phrases that the rules would allow, and make one a span. That's refused if its passage no longer holds its `phrase`. |
 | `save()`, `Document.restore(words, rules, saved)` | Give and take a value for `json.encode`. Restoring checks everything, so it's also the way to change the rules. |
 
 | `on_conflict` | A mark that breaks the rules |
@@ -89,6 +89,45 @@ An edit that can't be made fails with a `Refusal`, which names any spans that ar
 | `:merge_and_trim` | is merged, and then trimmed. It only absorbs the spans that it still reaches. |
 
 If that doesn't make it fit, it's refused. Otherwise the `Outcome` has the span, and says what was trimmed, merged or dropped.
+
+## Correcting the text
+`document.correct(corrections, words, on_lost)` changes the text and keeps its labels. A `Correction` is a passage of the old text and its replacement, so an empty passage inserts and an empty replacement deletes. List them in the order of the text. They may touch but not overlap, and insertions at one place go in as listed. `words` has the corrected text.
+
+```stet
+import local/spans { Correction, Document, Drag, Passage, Rules, Words }
+
+fn words_of(text: Str) -> Words { Words.split_where(text, char => char == ' ') }
+
+fn main() {
+  var document = Document.new(words_of("I met Ada on the nite shift"), Rules.new())
+  _ = document.mark("Person", Drag { from: 6, to: 9 })  // Ada
+  _ = document.mark("Work", Drag { from: 17, to: 27 })  // nite shift
+
+  typo = Correction { passage: Passage { start: 17, end: 21 }, replacement: "night" }
+  report = document.correct([typo], words_of("I met Ada on the night shift"))
+  for span in report.changed {
+    Console.print("Reread {span.label}: {document.phrase(span.id) else ""}")
+  }
+}
+```
+It prints `Reread Work: night shift`.
+
+**Keep a correction as narrow as the change.** Each is taken as given, even if its replacement repeats old text. Replacing "the nite" by "the night" would leave Work on just "shift", and replacing the whole sentence would lose both spans.
+
+A span keeps its id, its label, its links and whatever of its text wasn't replaced. It gains a replacement whose passage lay wholly within it, and an insertion that's strictly inside it. A correction that reaches past its edge takes away the part that they shared. The span then takes every new word that its text touches, and sheds any gap at its ends. So an empty list moves the spans onto new word boundaries in the same text. A span that touches no new word is lost.
+
+The call is all or nothing, and fails with the first `CorrectionError` that applies.
+
+| Error | Why |
+|-|-|
+| `:bad_correction(index)` | It's the first that's backward, is outside the text, splits a character, or starts before the previous one ends. |
+| `:wrong_text` | The text isn't what the corrections produce. |
+| `:lost(ids)` | These spans would be lost. Pass `:remove` as `on_lost` to remove them and their links instead. |
+| `:conflict(ids)` | Where these spans end up, they'd break the rules or put one label on one passage twice. Nothing is trimmed or merged to make room. |
+
+Otherwise it returns a `Corrected`, with the spans whose phrase has `changed`, the `removed` spans as they were, and the `dropped_links` in the order they were made. Spans, here and in errors, are in their old reading order.
+
+Afterward, lay out again and list the suggestions again. Save the corrected text along with the spans, since what was saved earlier only restores on the earlier text. A call takes about as long as a restore, however many corrections it has, so put them all in one. That's about 60 ms for 5,000 of them, in 300,000 words with 100,000 spans (test/anonymize.stet).
 
 ## Drawing
 `document.layout(lines, lane_height)` takes each line's height, and a box for each word or piece of a word, in whole units of your choice. It returns a row for each line, stacked from y = 0 with room for its lanes. A span keeps its lane as it wraps. If you place the lines yourself, just use `row.lanes`. Lay out again after each edit.
@@ -114,7 +153,7 @@ On a text of 300,000 words with 100,000 spans (test/book.stet), an ordinary edit
 
 ## What's proved
 These hold for every document, including a restored one. Apart from the last, they're about calls that return.
-- **Spans.** Every span is nonempty, starts where a word starts, and ends where a word ends. No two break the rules, and every link joins two different spans that exist. No edit changes the words or the rules.
+- **Spans.** Every span is nonempty, starts where a word starts, and ends where a word ends. No two break the rules, and every link joins two different spans that exist. Only a correction changes the words, and nothing changes the rules.
 - **Ids.** Once a span is removed or merged away, its id never names a span again, even if the document is then saved and restored.
 - **No lost work.** A refused edit changes nothing. An accepted one leaves the other spans alone, except those that it reports as merged, which had its label and now lie within it.
 - **Links.** A link is lost only if it's unlinked, if one of its spans is removed, or if its two spans merge. A removal or a merge reports exactly the links that it drops. A merge moves the others along with their spans, and only `link` makes a new one.
@@ -124,7 +163,7 @@ These hold for every document, including a restored one. Apart from the last, th
 - **Clicks.** `word_at` gives none unless the point is on a line's text and in a box. It gives a word exactly when that word is drawn at the point in the leftmost such box, taking the box's bytes to be equally wide. A layout has every word that its boxes show, and none that the document doesn't.
 - **Bars.** Rows are stacked from y = 0, with room for their lanes. Two bars in one lane never overlap. Each box has a bar under its whole width for every span that has text in it, and every bar belongs to a span of the document.
 - **Handles.** A bar has `start_x` exactly when it `has_start`. That x is where reading begins, in a box that's over the bar and holds the span's first character. Every box that holds that character has a bar under it with the start. The same goes for the end, at the edge where reading stops.
-- **Suggestions.** A suggestion repeats its source's label and phrase, on whole words where the rules allow it, and they're listed in reading order. Listing them can't change a document, since those calls only read it. Accepting one adds exactly its mark, and succeeds whenever `add` would.
+- **Suggestions.** A suggestion repeats its source's label and phrase, on whole words where the rules allow it, and they're listed in reading order. Listing them can't change a document, since those calls only read it. Accepting one adds exactly its mark, and succeeds exactly when `add` would and its passage still holds its phrase.
 - **Saving.** Under the same words and rules, what `save` gives is never refused, and restores to the same spans and links and no others. Any other `Saved` is refused if it has another text's checksum, a bad id, or a span or link that breaks a rule, and otherwise comes back whole. The proof stops at that value, and doesn't cover its JSON.
 - **Crashes and hangs.** Every call ends, and no index, lookup or sum in the package can fail. That leaves five calls of `panic`. Four are checks on the package's own work, and it's only tested that they're never reached. The fifth is in `lane_top`, for a lane so far down that its position doesn't fit in an Int.
 
