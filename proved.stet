@@ -1,10 +1,11 @@
 // Laws about several calls. This file is only here for its proofs, and users can't import it.
 
-import ./src/document { Document, Link, OnConflict, Suggestion }
+import ./src/alignment { Correction }
+import ./src/document { Document, Link, OnConflict, OnLost, Suggestion }
 import ./src/marks { SpanId }
-import ./src/passage { Side }
+import ./src/passage { Passage, Side }
 import ./src/rules { Mark }
-import ./src/words { Direction, Drag }
+import ./src/words { Direction, Drag, Words }
 
 // What was saved is never refused, and comes back with nothing lost and nothing added.
 pub fn save_and_restore(document: Document) -> Document {
@@ -25,6 +26,7 @@ pub type Change =
   | remove(SpanId)
   | link(Link)
   | unlink(Link)
+  | correct(List<Correction>, Words, OnLost)
   | save_and_restore
 
 // Once a span has been removed or merged away, its id never names a span again.
@@ -55,6 +57,7 @@ fn apply(edit document: Document, change: Change) {
     :remove(id) => document.remove(id)
     :link(link) => document.link(link)
     :unlink(link) => document.unlink(link)
+    :correct(corrections, words, on_lost) => _ = document.correct(corrections, words, on_lost)
     :save_and_restore => document = save_and_restore(document)
   }
 }

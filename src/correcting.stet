@@ -20,9 +20,49 @@ pub fn Document.correct(
   take words: Words,
   on_lost: OnLost = :refuse,
 ) -> Corrected fails CorrectionError {
+  claim if fails { identical(self, old self) }
+  claim if succeeds {
+    identical(@words, old words) and produces(old @words.text, corrections, @words.text)
+  }
+
+  claim if succeeds { on_lost is :remove or result.removed.is_empty() }
+  claim if succeeds { reports_removed_spans(old self, self, result.removed) }
+  claim if succeeds { reports_changed_phrases(old self, self, result.changed) }
+  claim if succeeds { reports_dropped_links(old self, self, result.dropped_links) }
+  claim if succeeds and Alignment.new(old @words.text, corrections, @words.text) returns lined_up {
+    every id, mark in (old self).marks.by_id {
+      @get(id)?.passage == destination(mark.passage, lined_up, @words)
+    }
+  }
+
+  claim if Alignment.new(old @words.text, corrections, (old words).text) returns lined_up {
+    succeeds == (old self).can_move_spans(lined_up, old words, on_lost)
+  }
+
   alignment = Alignment.new(@words.text, corrections, words.text)
+  spans = @spans()
   var survivors = List<Span>(), removed = List<Span>()
-  for span in @spans() {
+  for at, span in spans {
+    invariant every gone in removed {
+      @get(gone.id) == gone and destination(gone.passage, alignment, words) is none
+    }
+
+    invariant every moved in survivors {
+      @get(moved.id) is some(before)
+        and before.label == moved.label
+        and destination(before.passage, alignment, words) == moved.passage
+        and words.is_whole_words(moved.passage)
+        and any done in spans[..at] { done.id == moved.id }
+    }
+
+    invariant every done in spans[..at] {
+      removed.has(done) or any moved in survivors { moved.id == done.id }
+    }
+
+    invariant every j in 0..survivors.size {
+      every i in 0..j { survivors[i].id != survivors[j].id }
+    }
+
     if destination(span.passage, alignment, words) is some(passage) {
       survivors.push(Span { ..span, passage })
     } else {
@@ -33,6 +73,12 @@ pub fn Document.correct(
   if on_lost is :refuse and not removed.is_empty() { fail :lost(removed.map(span => span.id)) }
 
   marks = place_all(survivors, @rules)
+  prove every id, mark in @marks.by_id {
+    if destination(mark.passage, alignment, words) is some(passage) {
+      marks.by_id.get(id) == Mark { ..mark, passage }
+    }
+  }
+
   changed = survivors.filter(span => {
     @phrase(span.id) != words.text[span.passage.start..span.passage.end]
   })
@@ -46,14 +92,47 @@ pub fn Document.correct(
 
 // Returns the new words that a passage's text touches, or none if it touches none.
 fn destination(passage: Passage, alignment: Alignment, words: Words) -> Passage? {
+  proved require 0 <= passage.start < passage.end <= Size.largest()
+
+  claim if result is some(taken) { words.is_whole_words(taken) }
+  claim every word in words.list {
+    (result is some(taken) and taken.contains(word))
+      == any at in word.start..word.end { alignment.gives_to(passage, at) }
+  }
+
   carried = try alignment.carry(passage)
+  prove every word in words.list {
+    if word.overlaps(carried) { alignment.gives_to(passage, max(word.start, carried.start)) }
+  }
+
   words.snap(Drag { from: carried.start, to: carried.end })
 }
 
 // Indexes the spans, or else names every one that conflicts with another, in the order given.
 fn place_all(spans: [Span], rules: Rules) -> Marks fails CorrectionError {
+  proved require every span in spans { 0 <= span.passage.start < span.passage.end }
+  proved require every j in 0..spans.size {
+    every i in 0..j { spans[i].id != spans[j].id }
+  }
+
+  claim succeeds == are_compatible(rules, spans)
+  claim if succeeds { indexes_only(result, spans) }
+  claim if succeeds {
+    every id, mark in result.by_id {
+      every other_id, other in result.by_id { id == other_id or not rules.conflict(mark, other) }
+    }
+  } by {
+    conflicts_are_mutual(rules, mark, other)
+  }
+
   var marks = Marks.new(), first_with = Map<Mark, SpanId>(), in_conflict = Set<SpanId>()
-  for span in spans {
+  for at, span in spans {
+    invariant in_conflict.is_empty() == are_compatible(rules, spans[..at])
+    invariant if in_conflict.is_empty() { indexes_only(marks, spans[..at]) }
+    invariant every mark, _ in first_with {
+      any done in spans[..at] { done.mark() == mark }
+    }
+
     mark = Mark { label: span.label, passage: span.passage }
 
     // A copy has the same conflicts as the first, so it's kept out of the index. Otherwise very
@@ -63,9 +142,8 @@ fn place_all(spans: [Span], rules: Rules) -> Marks fails CorrectionError {
       continue
     }
 
-    for other in marks.overlapping(mark.passage) {
-      if rules.conflict(mark, marks.by_id[other]) { in_conflict.extend([other, span.id]) }
-    }
+    in_the_way = marks.overlapping(mark.passage).filter(id => rules.conflict(mark, marks.by_id[id]))
+    if not in_the_way.is_empty() { in_conflict.extend(in_the_way + [span.id]) }
 
     marks.put(span.id, mark)
     first_with[mark] = span.id
@@ -80,4 +158,53 @@ fn place_all(spans: [Span], rules: Rules) -> Marks fails CorrectionError {
 
 fn Link.has_both_spans(self, marks: Marks) -> Bool {
   marks.by_id.has(@from) and marks.by_id.has(@to)
+}
+
+spec fn indexes_only(marks: Marks, spans: [Span]) -> Bool {
+  (every span in spans { marks.by_id.get(span.id) == span.mark() }) and every id, _ in marks.by_id {
+    any span in spans { span.id == id }
+  }
+}
+
+// No span would be lost unless that's allowed, and no two would conflict where they end up.
+spec fn Document.can_move_spans(self, alignment: Alignment, words: Words, on_lost: OnLost) -> Bool {
+  every id, mark in @marks.by_id {
+    if destination(mark.passage, alignment, words) is some(passage) {
+      every other_id, other in @marks.by_id {
+        if id != other_id and destination(other.passage, alignment, words) is some(there) {
+          not @rules.conflict(Mark { ..mark, passage }, Mark { ..other, passage: there })
+        }
+      }
+    } else {
+      on_lost is :remove
+    }
+  }
+}
+
+// Each span keeps its id and label, or else is reported as it was. No span is new, and no other is
+// reported.
+spec fn reports_removed_spans(before: Document, after: Document, removed: [Span]) -> Bool {
+  (every id, mark in after.marks.by_id { before.get(id)?.label == mark.label })
+    and (every id, _ in before.marks.by_id {
+      after.get(id) is not none or any span in removed { span.id == id }
+    })
+    and every span in removed { before.get(span.id) == span and after.get(span.id) is none }
+}
+
+spec fn reports_changed_phrases(before: Document, after: Document, changed: [Span]) -> Bool {
+  (every id, _ in after.marks.by_id {
+    after.phrase(id) == before.phrase(id) or any span in changed { span.id == id }
+  })
+    and every span in changed {
+      after.get(span.id) == span and after.phrase(span.id) != before.phrase(span.id)
+    }
+}
+
+// A link stays if both its spans do, and is otherwise reported. No link is new.
+spec fn reports_dropped_links(before: Document, after: Document, dropped: [Link]) -> Bool {
+  every link: Link {
+    has_spans = after.get(link.from) is not none and after.get(link.to) is not none
+    after.has_link(link) == (before.has_link(link) and has_spans)
+      and dropped.has(link) == (before.has_link(link) and not has_spans)
+  }
 }

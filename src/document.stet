@@ -15,7 +15,7 @@ part trimming
 
 import crc
 import json { Json }
-import ./alignment { Alignment, Correction, CorrectionError }
+import ./alignment { Alignment, Correction, CorrectionError, produces }
 import ./marks { Marks, SpanId }
 import ./passage { Passage, Side, is_part_of }
 import ./rules { Mark, Rules, conflicts_are_mutual }
