@@ -3,7 +3,7 @@
 import ./src/alignment { Correction }
 import ./src/document { Document, Link, OnConflict, OnLost, Suggestion }
 import ./src/marks { SpanId }
-import ./src/passage { Passage, Side }
+import ./src/passage { Side }
 import ./src/rules { Mark }
 import ./src/words { Direction, Drag, Words }
 

@@ -289,3 +289,70 @@ proof fn tiles(alignment: Alignment, at: Int) {
       or (next < swaps.size and swaps[next].after.start <= at < swaps[next].after.end)
   }
 }
+
+// No correction replaces any of a passage or inserts inside it, and those before it move it here.
+pub spec fn only_moves(corrections: [Correction], from: Passage, to: Passage) -> Bool {
+  (every correction in corrections {
+    correction.passage.end <= from.start or from.end <= correction.passage.start
+  })
+    and to.start == from.start + growth_before(corrections, from.start)
+    and to.end - to.start == from.end - from.start
+}
+
+spec fn growth_before(corrections: [Correction], offset: Int) -> Int {
+  last = corrections.last() else return 0
+  growth = last.replacement.size - (last.passage.end - last.passage.start)
+  growth_before(corrections[..corrections.size - 1], offset)
+    + if last.passage.end <= offset { growth } else { 0 }
+}
+
+internal proof fn untouched_text_is_kept(
+  alignment: Alignment,
+  old_text: [u8],
+  corrections: [Correction],
+  new_text: [u8],
+  from: Passage,
+  to: Passage,
+) {
+  require alignment.records(old_text, corrections, new_text)
+  require 0 <= from.start < from.end <= old_text.size <= Size.largest()
+    and only_moves(corrections, from, to)
+
+  claim alignment.carry(from) == to
+  claim 0 <= to.start
+    and to.end <= new_text.size
+    and new_text[to.start..to.end] == old_text[from.start..from.end]
+
+  spec swaps = alignment.swaps
+  spec stretch = swaps.find_where(swap => from.start < swap.before.end) else swaps.size
+  prove is_in_stretch(swaps, stretch, from.start, from.end)
+  shift_is_growth(alignment, old_text, corrections, new_text, from.start, stretch, swaps.size)
+  prove to.start == from.start + shift(swaps, stretch)
+  prove keeps_stretch(swaps, stretch, old_text, new_text)
+  prove every at in from.start..from.end {
+    new_text.get(at + shift(swaps, stretch)) == old_text[at]
+  }
+
+  prove new_text.get(to.start) == old_text[from.start]
+    and new_text.get(to.end - 1) == old_text[from.end - 1]
+}
+
+proof fn shift_is_growth(
+  alignment: Alignment,
+  old_text: [u8],
+  corrections: [Correction],
+  new_text: [u8],
+  offset: Int,
+  stretch: Int,
+  count: Int,
+) {
+  require alignment.records(old_text, corrections, new_text)
+  require 0 <= stretch <= corrections.size and 0 <= count <= corrections.size
+  require is_in_stretch(alignment.swaps, stretch, offset, offset + 1)
+
+  claim growth_before(corrections[..count], offset) == shift(alignment.swaps, min(count, stretch))
+
+  if count > 0 {
+    shift_is_growth(alignment, old_text, corrections, new_text, offset, stretch, count - 1)
+  }
+}

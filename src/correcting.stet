@@ -39,7 +39,29 @@ pub fn Document.correct(
     succeeds == (old self).can_move_spans(lined_up, old words, on_lost)
   }
 
+  // A span that no correction touches keeps its phrase, unless its word boundaries have changed.
+  claim every id, mark in (old self).marks.by_id {
+    every moved: Passage {
+      if succeeds
+          and only_moves(corrections, mark.passage, moved)
+          and @words.is_whole_words(moved) {
+        @get(id)?.passage == moved and @phrase(id) == (old self).phrase(id)
+      }
+    }
+  }
+
   alignment = Alignment.new(@words.text, corrections, words.text)
+  prove every _, mark in @marks.by_id {
+    every moved: Passage {
+      if only_moves(corrections, mark.passage, moved) and words.is_whole_words(moved) {
+        destination(mark.passage, alignment, words) == moved
+          and words.text.bytes[moved.start..moved.end] == @bytes_of(mark.passage)
+      }
+    }
+  } by {
+    untouched_text_is_kept(alignment, @words.text, corrections, words.text, mark.passage, moved)
+  }
+
   spans = @spans()
   var survivors = List<Span>(), removed = List<Span>()
   for at, span in spans {
@@ -95,6 +117,10 @@ fn destination(passage: Passage, alignment: Alignment, words: Words) -> Passage?
   proved require 0 <= passage.start < passage.end <= Size.largest()
 
   claim if result is some(taken) { words.is_whole_words(taken) }
+  claim if alignment.carry(passage) is some(carried) and words.is_whole_words(carried) {
+    result == carried
+  }
+
   claim every word in words.list {
     (result is some(taken) and taken.contains(word))
       == any at in word.start..word.end { alignment.gives_to(passage, at) }

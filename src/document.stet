@@ -15,7 +15,9 @@ part trimming
 
 import crc
 import json { Json }
-import ./alignment { Alignment, Correction, CorrectionError, produces }
+import ./alignment {
+  Alignment, Correction, CorrectionError, only_moves, produces, untouched_text_is_kept,
+}
 import ./marks { Marks, SpanId }
 import ./passage { Passage, Side, is_part_of }
 import ./rules { Mark, Rules, conflicts_are_mutual }
