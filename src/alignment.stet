@@ -282,12 +282,6 @@ proof fn tiles(alignment: Alignment, at: Int) {
       is_in_stretch(swaps, k, at - shift(swaps, k), at - shift(swaps, k) + 1)
     }) or any swap in swaps { swap.after.start <= at < swap.after.end }
   }
-
-  spec next = swaps.find_where(swap => at < swap.after.end) else swaps.size
-  prove if at >= 0 {
-    is_in_stretch(swaps, next, at - shift(swaps, next), at - shift(swaps, next) + 1)
-      or (next < swaps.size and swaps[next].after.start <= at < swaps[next].after.end)
-  }
 }
 
 // No correction replaces any of a passage or inserts inside it, and those before it move it here.
@@ -327,14 +321,6 @@ internal proof fn untouched_text_is_kept(
   spec stretch = swaps.find_where(swap => from.start < swap.before.end) else swaps.size
   prove is_in_stretch(swaps, stretch, from.start, from.end)
   shift_is_growth(alignment, old_text, corrections, new_text, from.start, stretch, swaps.size)
-  prove to.start == from.start + shift(swaps, stretch)
-  prove keeps_stretch(swaps, stretch, old_text, new_text)
-  prove every at in from.start..from.end {
-    new_text.get(at + shift(swaps, stretch)) == old_text[at]
-  }
-
-  prove new_text.get(to.start) == old_text[from.start]
-    and new_text.get(to.end - 1) == old_text[from.end - 1]
 }
 
 proof fn shift_is_growth(
