@@ -36,7 +36,9 @@ pub fn Document.correct(
   }
 
   claim if Alignment.new(old @words.text, corrections, (old words).text) returns lined_up {
-    succeeds == (old self).can_move_spans(lined_up, old words, on_lost)
+    succeeds
+      == ((on_lost is :remove or (old self).all_survive(lined_up, old words))
+        and (old self).end_up_clear(lined_up, old words))
   }
 
   // A span that no correction touches keeps its phrase, unless its word boundaries have changed.
@@ -62,6 +64,36 @@ pub fn Document.correct(
     untouched_text_is_kept(alignment, @words.text, corrections, words.text, mark.passage, moved)
   }
 
+  (survivors, removed) = @moved_spans(alignment, words)
+  if on_lost is :refuse and not removed.is_empty() { fail :lost(removed.map(span => span.id)) }
+
+  proof survivors_have_every_conflict(self, survivors, alignment, words)
+  marks = place_all(survivors, @rules)
+  changed = survivors.filter(span => {
+    @phrase(span.id) != words.text[span.passage.start..span.passage.end]
+  })
+
+  dropped_links = @links().filter(link => not link.has_both_spans(marks))
+  @link_set.retain(link => link.has_both_spans(marks))
+  @marks = marks
+  @words = words
+  Corrected { changed, removed, dropped_links }
+}
+
+// Returns the spans that survive, on their new words, and then those that are lost, as they are.
+fn Document.moved_spans(self, alignment: Alignment, words: Words) -> (List<Span>, List<Span>) {
+  claim every gone in result.1 {
+    @get(gone.id) == gone and destination(gone.passage, alignment, words) is none
+  }
+
+  claim @are_survivors(result.0, alignment, words)
+  claim every moved in result.0 { words.is_whole_words(moved.passage) }
+  claim every id, _ in @marks.by_id {
+    (any gone in result.1 { gone.id == id }) or any moved in result.0 { moved.id == id }
+  }
+
+  claim have_distinct_ids(result.0)
+
   spans = @spans()
   var survivors = List<Span>(), removed = List<Span>()
   for at, span in spans {
@@ -81,9 +113,7 @@ pub fn Document.correct(
       removed.has(done) or any moved in survivors { moved.id == done.id }
     }
 
-    invariant every j in 0..survivors.size {
-      every i in 0..j { survivors[i].id != survivors[j].id }
-    }
+    invariant have_distinct_ids(survivors)
 
     if destination(span.passage, alignment, words) is some(passage) {
       survivors.push(Span { ..span, passage })
@@ -92,24 +122,7 @@ pub fn Document.correct(
     }
   }
 
-  if on_lost is :refuse and not removed.is_empty() { fail :lost(removed.map(span => span.id)) }
-
-  marks = place_all(survivors, @rules)
-  prove every id, mark in @marks.by_id {
-    if destination(mark.passage, alignment, words) is some(passage) {
-      marks.by_id.get(id) == Mark { ..mark, passage }
-    }
-  }
-
-  changed = survivors.filter(span => {
-    @phrase(span.id) != words.text[span.passage.start..span.passage.end]
-  })
-
-  dropped_links = @links().filter(link => not link.has_both_spans(marks))
-  @link_set.retain(link => link.has_both_spans(marks))
-  @marks = marks
-  @words = words
-  Corrected { changed, removed, dropped_links }
+  (survivors, removed)
 }
 
 // Returns the new words that a passage's text touches, or none if it touches none.
@@ -137,9 +150,7 @@ fn destination(passage: Passage, alignment: Alignment, words: Words) -> Passage?
 // Indexes the spans, or else names every one that conflicts with another, in the order given.
 fn place_all(spans: [Span], rules: Rules) -> Marks fails CorrectionError {
   proved require every span in spans { 0 <= span.passage.start < span.passage.end }
-  proved require every j in 0..spans.size {
-    every i in 0..j { spans[i].id != spans[j].id }
-  }
+  proved require have_distinct_ids(spans)
 
   claim succeeds == are_compatible(rules, spans)
   claim if succeeds { indexes_only(result, spans) }
@@ -192,17 +203,63 @@ spec fn indexes_only(marks: Marks, spans: [Span]) -> Bool {
   }
 }
 
-// No span would be lost unless that's allowed, and no two would conflict where they end up.
-spec fn Document.can_move_spans(self, alignment: Alignment, words: Words, on_lost: OnLost) -> Bool {
+spec fn have_distinct_ids(spans: [Span]) -> Bool {
+  every j in 0..spans.size {
+    every i in 0..j { spans[i].id != spans[j].id }
+  }
+}
+
+spec fn Document.all_survive(self, alignment: Alignment, words: Words) -> Bool {
+  every _, mark in @marks.by_id { destination(mark.passage, alignment, words) is not none }
+}
+
+// No two spans conflict where they end up.
+spec fn Document.end_up_clear(self, alignment: Alignment, words: Words) -> Bool {
   every id, mark in @marks.by_id {
-    if destination(mark.passage, alignment, words) is some(passage) {
-      every other_id, other in @marks.by_id {
-        if id != other_id and destination(other.passage, alignment, words) is some(there) {
-          not @rules.conflict(Mark { ..mark, passage }, Mark { ..other, passage: there })
-        }
+    every other_id, other in @marks.by_id {
+      if id != other_id
+          and destination(mark.passage, alignment, words) is some(here)
+          and destination(other.passage, alignment, words) is some(there) {
+        not @rules.conflict(Mark { ..mark, passage: here }, Mark { ..other, passage: there })
       }
-    } else {
-      on_lost is :remove
+    }
+  }
+}
+
+// These are just the spans that have somewhere to go, and they're there.
+spec fn Document.are_survivors(self, spans: [Span], alignment: Alignment, words: Words) -> Bool {
+  (every span in spans {
+    @marks.by_id.get(span.id) is some(mark)
+      and mark.label == span.label
+      and destination(mark.passage, alignment, words) == span.passage
+  })
+    and every id, mark in @marks.by_id {
+      destination(mark.passage, alignment, words) is none or any span in spans { span.id == id }
+    }
+}
+
+proof fn survivors_have_every_conflict(
+  document: Document,
+  survivors: [Span],
+  alignment: Alignment,
+  words: Words,
+) {
+  require document.are_survivors(survivors, alignment, words) and have_distinct_ids(survivors)
+
+  claim document.end_up_clear(alignment, words) == are_compatible(document.rules, survivors)
+
+  spec rules = document.rules
+  if are_compatible(rules, survivors) {
+    prove every a in survivors {
+      every b in survivors { a.id == b.id or not rules.conflict(a.mark(), b.mark()) }
+    } by {
+      conflicts_are_mutual(rules, a.mark(), b.mark())
+    }
+  }
+
+  if document.end_up_clear(alignment, words) {
+    prove every a in survivors {
+      every b in survivors { a.id == b.id or not rules.conflict(a.mark(), b.mark()) }
     }
   }
 }
