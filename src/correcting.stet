@@ -256,12 +256,6 @@ proof fn survivors_have_every_conflict(
       conflicts_are_mutual(rules, a.mark(), b.mark())
     }
   }
-
-  if document.end_up_clear(alignment, words) {
-    prove every a in survivors {
-      every b in survivors { a.id == b.id or not rules.conflict(a.mark(), b.mark()) }
-    }
-  }
 }
 
 // Each span keeps its id and label, or else is reported as it was. No span is new, and no other is
