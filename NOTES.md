@@ -1,13 +1,13 @@
 # Notes
 
 ## Open questions
-None.
+- What should a rename do if the new name breaks the overlap rules? The ticket gives every span the new name, but a Person inside a Quote may not be allowed there under another name, and two codes on one passage would become the same mark twice. Rule 2 comes first, so the whole rename is refused. It doesn't merge spans (rule 13), or give the new name the old one's rules (rule 12).
 
 ## Rules that must always hold
 1. Every span has at least one word. It starts where a word starts, and ends where a word ends.
 2. No two spans overlap in a way that the rules forbid.
 3. No link points at a span that's gone.
-4. No work is lost: a refused edit changes nothing, and an accepted one, unless it's a correction, changes only the span that it's about and those that it reports as merged. A correction reports each span that it removes. A removal, a merge or a correction reports each link that it drops, and no edit invents one.
+4. No work is lost: a refused edit changes nothing, and an accepted one, unless it's a correction or a rename, changes only the span that it's about and those that it reports as merged. A correction reports each span that it removes. A removal, a merge or a correction reports each link that it drops, and no edit invents one.
 5. Two bars in one lane never overlap.
 6. A suggestion counts for nothing until it's accepted, and then it obeys the same rules as any mark. It never labels a phrase other than the one that it was listed for.
 7. An id is never used again once its span is gone.
@@ -16,6 +16,8 @@ None.
 10. A handle lies on its own bar, at the box where its span really starts or ends.
 11. A span stays on the text that it labeled. If no correction touches it and its word boundaries are unchanged, it has exactly the phrase that it had.
 12. Only a correction changes the words, and no call changes the rules.
+13. A rename changes only labels, and only on spans that had the old name. It loses no span and no link.
+14. A rename is never half done.
 
 ## Other rules
 - A drag takes every word that it touches, however slightly.
@@ -40,7 +42,7 @@ None.
 - Where a span's words aren't next to each other on a line, as in text of mixed directions, it gets a bar for each run.
 - A line or a lane is from 1 to 2^32 - 1 units high.
 - Identical phrases have the same bytes, so case, accents and spacing all count.
-- A suggestion can be accepted, with the label that it was listed with, after its source is removed or relabeled.
+- A suggestion can be accepted, with the label that it was listed with, after its source is removed or relabeled, or its label is renamed.
 - Suggestions are listed by where they start, then the longer first, and then by their source's id. If several spans would suggest the same mark, its source is the first of them in the text.
 - The package doesn't remember rejected suggestions. An app that hides them keeps its own set.
 - After a correction, a span takes only the words that share a character with its text, and not one that just sits beside it.
@@ -48,4 +50,5 @@ None.
 - A correction reports a changed span as it is now, and compares phrases by their bytes. So replacing a word by itself reports nothing.
 - A suggestion doesn't move with a correction. If its passage holds its phrase again, it can be accepted, even if that's another occurrence.
 - A suggestion whose phrase has changed is refused for that, before its boundaries or conflicts are looked at.
-- Saved spans are refused on a text whose checksum differs.
+- A refused rename names the spans that a renamed one would conflict with, as `relabel` does. A span with the old name is only among them if it would conflict with another that has it.
+- Saved spans are refused on a text whose checksum differs. That's enough to tell one text from another.
