@@ -1,13 +1,9 @@
-import ./document { Corrected, Document, Link, OnLost, Span }
+import ./document { Corrected, Document, Link, OnLost }
 import ./marks { SpanId }
 import ./passage { Passage }
 import ./rules { Rules }
-import ./samples { fix, over, put, sample, spaced, summary, wrapped }
+import ./samples { fix, over, put, sample, spaced, span, summary, wrapped }
 import ./words { Words }
-
-fn span(id: Int, label: Str, start: Int, end: Int) -> Span {
-  Span { id: SpanId(id), label, passage: Passage { start, end } }
-}
 
 const works = Link { from: SpanId(1), kind: "works", to: SpanId(2) }
 

@@ -7,6 +7,7 @@ part merging
 part picking
 part placing
 part pointing
+part renaming
 part resizing
 part saving
 part stepping

@@ -1,7 +1,7 @@
 // A small document, and ways to name its passages by their text.
 
 import ./alignment { Correction }
-import ./document { Document, Line, TextBox }
+import ./document { Document, Line, Span, TextBox }
 import ./marks { SpanId }
 import ./passage { Passage }
 import ./rules { Mark, Rules }
@@ -24,6 +24,10 @@ pub fn sample(text: Str = "a b c d e f g h") -> Document {
 
 pub fn fix(start: Int, end: Int, replacement: Str) -> Correction {
   Correction { passage: Passage { start, end }, replacement }
+}
+
+pub fn span(id: Int, label: Str, start: Int, end: Int) -> Span {
+  Span { id: SpanId(id), label, passage: Passage { start, end } }
 }
 
 // The first place where the text has this phrase.
