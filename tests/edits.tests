@@ -122,6 +122,13 @@ fn correct_both(edit rng: random.Rng, edit document: Document, edit model: Model
   }
 }
 
+fn rename_both(edit rng: random.Rng, edit document: Document, edit model: Model) {
+  from = rng.below(label_count)
+  to = rng.below(label_count)
+  expect answer(() => document.rename_label("{from}", "{to}"))
+    == answer(() => model.rename_label(from, to).map(span_of))
+}
+
 type Answer<T> = accepted(T) | refused(Refusal)
 
 fn answer<T>(change: fn() -> T fails Refusal) -> Answer<T> {
@@ -163,12 +170,13 @@ fn expect_same(document: Document, model: Model) {
 test "a document agrees with the model after every edit" (seed: u64) {
   var rng = random.new(seed)
   var (document, model) = start(edit rng)
-  for _ in 0..105 {
-    match rng.below(21) {
+  for _ in 0..110 {
+    match rng.below(22) {
       0..=4 => mark_both(edit rng, edit document, edit model)
       5..=12 => change_both(edit rng, edit document, edit model)
       13..=18 => link_both(edit rng, edit document, edit model)
       19 => correct_both(edit rng, edit document, edit model)
+      20 => rename_both(edit rng, edit document, edit model)
       else => document = Document.restore(document.words, document.rules, document.save())
     }
 

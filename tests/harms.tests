@@ -109,3 +109,27 @@ test "a span keeps the word at its other end, and all its words if it's dragged 
     }
   }
 }
+
+test "a rename is refused just when its save couldn't be restored, and is never half done" (
+  seed: u64,
+) {
+  document = crowded_document(seed)
+  for from in labels {
+    for to in labels + ["New"] {
+      var wanted = document.save()
+      for edit span in wanted.spans {
+        if span.label == from { span.label = to }
+      }
+
+      var trial = copy document
+      trial.rename_label(from, to) catch :conflict(_) {
+        expect Document.restore(document.words, document.rules, wanted) fails :bad_span(_, _)
+        expect trial.save() == document.save()
+        continue
+      }
+
+      expect trial.save() == wanted
+      expect Document.restore(document.words, document.rules, wanted).save() == wanted
+    }
+  }
+}

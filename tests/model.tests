@@ -206,6 +206,21 @@ pub fn Model.cut_two_words(edit self, first_cut: Int) -> List<Link> {
 
 pub fn Model.has_conflict(self) -> Bool { @items.any(a => @items.any(b => @conflicts(a, b))) }
 
+pub fn Model.rename_label(edit self, from: Int, to: Int) -> List<Item> fails Refusal {
+  var after = copy self
+  for edit item in after.items {
+    if item.label == from { item.label = to }
+  }
+
+  changed = after.in_reading_order().filter(item => not @items.has(item))
+  in_the_way =
+    after.in_reading_order().filter(other => changed.any(item => after.conflicts(item, other)))
+  if not in_the_way.is_empty() { fail :conflict(in_the_way.map(other => SpanId(other.id))) }
+
+  self = after
+  changed
+}
+
 pub fn Model.link(edit self, link: Link) fails Refusal {
   if @get(link.from) == @get(link.to) { fail :self_link }
   @links.push_unique(link)
