@@ -50,5 +50,5 @@
 - A correction reports a changed span as it is now, and compares phrases by their bytes. So replacing a word by itself reports nothing.
 - A suggestion doesn't move with a correction. If its passage holds its phrase again, it can be accepted, even if that's another occurrence.
 - A suggestion whose phrase has changed is refused for that, before its boundaries or conflicts are looked at.
-- A refused rename names the spans that a renamed one would conflict with, as `relabel` does. A span with the old name is only among them if it would conflict with another that has it.
+- A refused rename names both sides of each conflict, as a correction does, so that an app can show which spans to mend.
 - Saved spans are refused on a text whose checksum differs. That's enough to tell one text from another.

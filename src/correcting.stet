@@ -68,7 +68,7 @@ pub fn Document.correct(
   if on_lost is :refuse and not removed.is_empty() { fail :lost(removed.map(span => span.id)) }
 
   proof survivors_have_every_conflict(self, survivors, alignment, words)
-  marks = place_all(survivors, @rules)
+  marks = place_all(survivors, @rules) catch conflict { fail :conflict(conflict.ids) }
   changed = survivors.filter(span => {
     @phrase(span.id) != words.text[span.passage.start..span.passage.end]
   })
@@ -147,8 +147,10 @@ fn destination(passage: Passage, alignment: Alignment, words: Words) -> Passage?
   words.snap(Drag { from: carried.start, to: carried.end })
 }
 
+type Conflict { ids: List<SpanId> }
+
 // Indexes the spans, or else names every one that conflicts with another, in the order given.
-fn place_all(spans: [Span], rules: Rules) -> Marks fails CorrectionError {
+fn place_all(spans: [Span], rules: Rules) -> Marks fails Conflict {
   proved require every span in spans { 0 <= span.passage.start < span.passage.end }
   proved require have_distinct_ids(spans)
 
@@ -187,7 +189,7 @@ fn place_all(spans: [Span], rules: Rules) -> Marks fails CorrectionError {
   }
 
   if not in_conflict.is_empty() {
-    fail :conflict(spans.map(span => span.id).filter(id => in_conflict.has(id)))
+    fail Conflict { ids: spans.map(span => span.id).filter(id => in_conflict.has(id)) }
   }
 
   marks

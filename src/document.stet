@@ -35,7 +35,7 @@ spec fn Span.is_well_formed(self) -> Bool { Int(@id) >= 1 and 0 <= @passage.star
 pub type Refusal =
   | no_words
   | off_boundary
-  | conflict(List<SpanId>)  // The spans that are in the way, in reading order.
+  | conflict(List<SpanId>)  // The spans in the way, or both sides for a rename, in reading order.
   | no_such_span(SpanId)
   | edge_of_text
   | self_link

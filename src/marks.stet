@@ -86,13 +86,6 @@ internal fn Marks.remove_all(edit self, ids: [SpanId]) {
   for removed in ids { @remove(removed) }
 }
 
-// No mark moves, so the blocks stay as they are.
-internal fn Marks.rename_label(edit self, from: Str, to: Str) {
-  for _, edit mark in @by_id {
-    if mark.label == from { mark.label = to }
-  }
-}
-
 // Returns the marks that overlap a passage, in reading order.
 internal fn Marks.overlapping(self, passage: Passage) -> List<SpanId> {
   require 0 <= passage.start < passage.end
@@ -132,11 +125,6 @@ internal fn Marks.overlapping(self, passage: Passage) -> List<SpanId> {
 
 // Returns all the marks, in reading order.
 internal fn Marks.all(self) -> List<SpanId> { @by_id.keys().sorted_by(id => @reading_order(id)) }
-
-// Returns the marks that have a label, in reading order.
-internal fn Marks.with_label(self, label: Str) -> List<SpanId> {
-  @by_id.keys().filter(id => @by_id[id].label == label).sorted_by(id => @reading_order(id))
-}
 
 // Of two marks that start together the longer comes first, so a mark precedes those inside it.
 internal fn Marks.reading_order(self, id: SpanId) -> (Int, Int, SpanId) {

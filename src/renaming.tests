@@ -90,9 +90,10 @@ test "if one span can't have the new name, none gets it" {
   var document = sample()
   later = put(edit document, "Quote", "f g h")
   earlier = put(edit document, "Quote", "c d")
-  for word in ["a", "c", "e", "f", "h"] { put(edit document, "Person", word) }
+  people = ["a", "c", "e", "f", "h"].map(word => put(edit document, "Person", word))
+  in_conflict = [earlier, people[1], later, people[3], people[4]]
   before = document.save()
-  expect document.rename_label("Person", "Place") fails :conflict([earlier, later])
+  expect document.rename_label("Person", "Place") fails :conflict(in_conflict)
   expect document.save() == before
   expect document.rename_label("Person", "Theme").size == 5
 }
@@ -101,16 +102,16 @@ test "two codes can't become one where they share text, unless the rules let it"
   var rules = Rules.new(:overlapping)
   rules.set("Mood", :overlapping, "Mood")
   var document = Document.new(spaced("a b c"), rules)
-  put(edit document, "Sad", "a b")
+  sad = put(edit document, "Sad", "a b")
   lonely = put(edit document, "Lonely", "b c")
-  expect document.rename_label("Sad", "Lonely") fails :conflict([lonely])
+  expect document.rename_label("Sad", "Lonely") fails :conflict([sad, lonely])
   document.rename_label("Sad", "Mood")
   document.rename_label("Lonely", "Mood")
   expect summary(document) == "Mood(a b) Mood(b c)"
 
   // No rule permits one label on one passage twice.
-  put(edit document, "Night", "b c")
-  expect document.rename_label("Night", "Mood") fails :conflict([lonely])
+  night = put(edit document, "Night", "b c")
+  expect document.rename_label("Night", "Mood") fails :conflict([lonely, night])
 }
 
 test "renamed spans are judged against each other under the new name" {

@@ -68,11 +68,6 @@ pub fn Rules.relation(self, first: Str, second: Str) -> Relation {
 // A label on a passage.
 pub data Mark { label: Text, passage: Passage }
 
-// Returns the mark as it would be if a label were renamed.
-internal fn Mark.renamed(self, from: Str, to: Str) -> Mark {
-  Mark { label: if @label == from { to } else { @label }, passage: @passage }
-}
-
 // Whether the rule for their labels lets two marks lie as they do.
 internal fn Rules.permits(self, a: Mark, b: Mark) -> Bool {
   if not a.passage.overlaps(b.passage) { return true }

@@ -1,6 +1,5 @@
-// Checks that renaming 100,000 spans of a long text costs no more than a few restores, whether or
-// not it's accepted. Times are compared with each other, so the speed of the machine doesn't
-// matter.
+// Checks that renaming 100,000 spans of a long text costs no more than a few restores, even if it's
+// refused. Times are compared with each other, so the speed of the machine doesn't matter.
 
 import spans { Document, Drag, Link, Mark, Rules, Words }
 
@@ -51,10 +50,10 @@ fn time_to_rename(take document: Document) -> Duration {
 }
 
 // A Term can't be in a Chapter, and a Chapter can't be in a Part.
-fn time_to_refuse(take document: Document, label: Str, in_the_way: Int) -> Duration {
+fn time_to_refuse(take document: Document, label: Str) -> Duration {
   start = Clock.monotonic()
   document.rename_label(label, "Chapter") catch :conflict(ids) {
-    if ids.size != in_the_way { panic("expected each span in the way to be named once") }
+    if ids.size != term_count + 1 { panic("expected every span to be named once") }
     return Clock.monotonic() - start
   }
 
@@ -65,7 +64,7 @@ fn main() {
   document = coded()
   restore = time_to_restore(document)
   rename = time_to_rename(document)
-  refusal = max(time_to_refuse(document, "Term", 1), time_to_refuse(document, "Part", term_count))
+  refusal = max(time_to_refuse(document, "Term"), time_to_refuse(document, "Part"))
   Console.print("restore: {restore}, rename: {rename}, refusal: {refusal}")
   if max(rename, refusal) > restore * 4 + 200ms { panic("renaming is much slower than restoring") }
 }

@@ -212,11 +212,10 @@ pub fn Model.rename_label(edit self, from: Int, to: Int) -> List<Item> fails Ref
     if item.label == from { item.label = to }
   }
 
-  changed = after.in_reading_order().filter(item => not @items.has(item))
-  in_the_way =
-    after.in_reading_order().filter(other => changed.any(item => after.conflicts(item, other)))
-  if not in_the_way.is_empty() { fail :conflict(in_the_way.map(other => SpanId(other.id))) }
+  in_conflict = after.in_reading_order().filter(a => after.items.any(b => after.conflicts(a, b)))
+  if not in_conflict.is_empty() { fail :conflict(in_conflict.map(item => SpanId(item.id))) }
 
+  changed = after.in_reading_order().filter(item => not @items.has(item))
   self = after
   changed
 }
