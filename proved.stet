@@ -23,6 +23,7 @@ pub type Change =
   | resize(SpanId, Side, Int, OnConflict)
   | step(SpanId, Side, Direction, OnConflict)
   | relabel(SpanId, Text)
+  | rename_label(Text, Text)
   | remove(SpanId)
   | link(Link)
   | unlink(Link)
@@ -54,6 +55,7 @@ fn apply(edit document: Document, change: Change) {
     :resize(id, side, to, on_conflict) => _ = document.resize(id, side, to, on_conflict)
     :step(id, side, direction, on_conflict) => _ = document.step(id, side, direction, on_conflict)
     :relabel(id, label) => document.relabel(id, label)
+    :rename_label(from, to) => document.rename_label(from, to)
     :remove(id) => document.remove(id)
     :link(link) => document.link(link)
     :unlink(link) => document.unlink(link)

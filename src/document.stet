@@ -111,7 +111,15 @@ pub fn Document.spans(self) -> List<Span> {
     every i in 0..j { result[i].id != result[j].id }
   }
 
+  claim are_in_reading_order(result)
+
   @marks.all().map(id => @span(id))
+}
+
+spec fn are_in_reading_order(spans: [Span]) -> Bool {
+  every j in 0..spans.size {
+    every i in 0..j { not spans[j].passage.precedes(spans[i].passage) }
+  }
 }
 
 // Returns the spans that share text with a passage, in reading order.

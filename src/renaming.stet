@@ -5,6 +5,24 @@ part of document
 // Gives every span with one label another, and returns those spans as they are now, in reading
 // order. If that would break the rules, none is renamed, and both sides of each conflict are named.
 pub fn Document.rename_label(edit self, from: Str, to: Str) -> ignorable List<Span> fails Refusal {
+  claim succeeds == (old self).stay_clear_if_renamed(from, to)
+  claim if fails { identical(self, old self) }
+  claim if succeeds {
+    every id: SpanId {
+      @get(id) == (old self).get(id).map(span => span.renamed(from, to))
+    }
+  }
+
+  claim if succeeds { reports_changed_spans(old self, self, result) }
+  claim if succeeds { have_distinct_ids(result) and are_in_reading_order(result) }
+
+  // Whatever comes of it, nothing is lost, and at most the old name has changed.
+  claim changes_only_labels(old self, self, from)
+  claim identical(@link_set, old @link_set) and @next_id == old @next_id
+
+  // It's never half done.
+  claim identical(self, old self) or every _, mark in @marks.by_id { mark.label != from }
+
   if from == to { return [] }
 
   spans = @spans()
@@ -12,13 +30,65 @@ pub fn Document.rename_label(edit self, from: Str, to: Str) -> ignorable List<Sp
   if renamed.is_empty() { return [] }
 
   // Renamed spans have to be judged against each other too, so they're all placed afresh.
-  @marks = place_all(spans.map(span => span.renamed(from, to)), @rules) catch conflict {
-    fail :conflict(conflict.ids)
-  }
-
+  all = spans.map(span => span.renamed(from, to))
+  proof renamed_spans_have_every_conflict(self, all, from, to)
+  @marks = place_all(all, @rules) catch conflict { fail :conflict(conflict.ids) }
   renamed
 }
 
 fn Span.renamed(self, from: Str, to: Str) -> Span {
+  claim result.id == @id and result.passage == @passage
+  claim if @label == from { result.label == to } else { result == self }
+
   Span { ..self, label: if @label == from { to } else { @label } }
+}
+
+spec fn Document.stay_clear_if_renamed(self, from: Str, to: Str) -> Bool {
+  every id, mark in @marks.by_id {
+    every other_id, other in @marks.by_id {
+      id == other_id
+        or not @rules.conflict(renamed_mark(mark, from, to), renamed_mark(other, from, to))
+    }
+  }
+}
+
+proof fn renamed_spans_have_every_conflict(document: Document, spans: [Span], from: Str, to: Str) {
+  require have_distinct_ids(spans)
+  require every span in spans {
+    document.marks.by_id.get(span.id) is some(mark) and span.mark() == renamed_mark(mark, from, to)
+  }
+
+  require every id, _ in document.marks.by_id {
+    any span in spans { span.id == id }
+  }
+
+  claim document.stay_clear_if_renamed(from, to) == are_compatible(document.rules, spans)
+
+  spec rules = document.rules
+  if are_compatible(rules, spans) {
+    prove every a in spans {
+      every b in spans { a.id == b.id or not rules.conflict(a.mark(), b.mark()) }
+    } by {
+      conflicts_are_mutual(rules, a.mark(), b.mark())
+    }
+  }
+}
+
+spec fn renamed_mark(mark: Mark, from: Str, to: Str) -> Mark {
+  if mark.label == from { Mark { ..mark, label: to } } else { mark }
+}
+
+spec fn changes_only_labels(before: Document, after: Document, label: Str) -> Bool {
+  every id: SpanId {
+    after.get(id)?.passage == before.get(id)?.passage
+      and (before.get(id)?.label == label or after.get(id) == before.get(id))
+  }
+}
+
+// These are just the spans that differ, as they are now.
+spec fn reports_changed_spans(before: Document, after: Document, changed: [Span]) -> Bool {
+  (every span in changed { after.get(span.id) == span and before.get(span.id) != span })
+    and every id, _ in after.marks.by_id {
+      after.get(id) == before.get(id) or any span in changed { span.id == id }
+    }
 }
