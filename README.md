@@ -75,6 +75,7 @@ An edit that can't be made fails with a `Refusal`, which names any spans that ar
 | `resize(id, side, offset, on_conflict)` | Drags one end of a span. |
 | `step(id, side, direction, on_conflict)` | Moves one end by a word, for the keyboard. If it can't stop there, it goes on to the nearest place where it can. |
 | `relabel(id, label)`, `remove(id)` | Changes a span's label, or removes the span and its links. |
+| `rename_label(from, to)` | Gives every span with one label another, and returns those spans as they are now, in reading order. |
 | `link(link)`, `unlink(link)` | Adds or removes a link, which has a direction and a kind. |
 | `spans()`, `get(id)`, `phrase(id)`, `overlapping(passage)`, `links()`, `links_of(id)` | Read what's there. |
 | `pick(offset, selected)` | Chooses the shortest span at an offset, or the next one after `selected`, so that repeated clicks go through a stack. |
@@ -89,6 +90,13 @@ An edit that can't be made fails with a `Refusal`, which names any spans that ar
 | `:merge_and_trim` | is merged, and then trimmed. It only absorbs the spans that it still reaches. |
 
 If that doesn't make it fit, it's refused. Otherwise the `Outcome` has the span, and says what was trimmed, merged or dropped.
+
+## Renaming a label
+`document.rename_label("Lonely", "Isolation")` keeps each span's id, passage and links. Names match by their exact bytes. The new name may be in use already, which makes two codes one, and spans that had it aren't returned. If no span has the old name, or the two are the same, nothing changes and the list is empty. Link kinds and suggestions that were already listed stay as they are, and a later mark may use the old name.
+
+**The rules aren't renamed.** If the spans would break them under the new name, or put one label on one passage twice, none is renamed. The call fails with `:conflict(ids)`, which names both sides of each conflict. Nothing is trimmed or merged to make room. So if a Person may only lie inside a Quote by an exception, give the new name that exception too, and restore the document under those rules before you rename.
+
+A rename checks every span, so it takes one or two restores however many have the label. That's about 80 ms for 100,000 spans in 300,000 words (test/codebook.stet).
 
 ## Correcting the text
 `document.correct(corrections, words, on_lost)` changes the text and keeps its labels. A `Correction` is a passage of the old text and its replacement, so an empty passage inserts and an empty replacement deletes. List them in the order of the text. They may touch but not overlap, and insertions at one place go in as listed. `words` has the corrected text.
@@ -155,10 +163,11 @@ On a text of 300,000 words with 100,000 spans (test/book.stet), an ordinary edit
 These hold for every document, including a restored one. Apart from the last, they're about calls that return.
 - **Spans.** Every span is nonempty, starts where a word starts, and ends where a word ends. No two break the rules, and every link joins two different spans that exist. Only a correction changes the words, and nothing changes the rules.
 - **Ids.** Once a span is removed or merged away, its id never names a span again, even if the document is then saved and restored.
-- **No lost work.** A refused edit changes nothing. An accepted one, unless it's a correction, leaves the other spans alone, except those that it reports as merged, which had its label and now lie within it.
+- **No lost work.** A refused edit changes nothing. An accepted one, unless it's a correction or a rename, leaves the other spans alone, except those that it reports as merged, which had its label and now lie within it.
 - **Links.** A link is lost only if it's unlinked, if one of its spans is removed, or if its two spans merge. A removal, a merge or a correction reports exactly the links that it drops. A merge moves the others along with their spans, and only `link` makes a new one.
 - **Marking and resizing.** A drag snaps to exactly the words that it touches, or to the word at its caret if it has no length. If those conflict with nothing, the span goes there, unless one end was dragged to or past the other, or the span is new and all 2^63 ids are used up. It gets more words only if it may merge, and then only text that already had its label. It loses any only if it may trim, which it then reports. A resize never moves the other end inward.
 - **Stepping.** An accepted step moves the end the way that was asked. If a move of one word conflicts with nothing, that's the move that it makes. The other end only moves in a merge, and then outward, over text that already had the label.
+- **Renaming.** A rename is accepted exactly when no two spans would conflict afterward. Then every span with the old name has the new one. If it's refused, none is renamed. No id, passage, link or other label changes, and no span is lost or new. It returns exactly the spans that changed, once each and as they are now, by where they start and then the longer first.
 - **Corrections.** A call is accepted exactly when its corrections are well placed and produce the given text, no span would be lost unless that's allowed, and no two spans conflict where they end up. Each span then has its id and label, and exactly the new words that touch the text it kept or gained. If there are none it's reported as removed, as it was. No span is new, and those reported as changed are exactly the survivors whose phrase differs. A span that no correction touches keeps its phrase, if it still starts and ends on word boundaries.
 - **Picking.** `document.pick` chooses a span whenever one covers the offset. It takes the shortest, or the next after the selected one, and the newer of two with the same length.
 - **Clicks.** `word_at` gives none unless the point is on a line's text and in a box. It gives a word exactly when that word is drawn at the point in the leftmost such box, taking the box's bytes to be equally wide. A layout has every word that its boxes show, and none that the document doesn't.
@@ -172,6 +181,7 @@ The laws about several calls are in proved.stet, and the other claims are beside
 
 ## What's only tested
 - Whether a conflicting mark is accepted after a trim or a merge, which part a trim keeps, which spans a merge absorbs, where a step lands if one word doesn't fit, which refusal an edit gets, and the order of spans and links. These are compared with a plain model, on random edits under random rules (tests/edits.tests). Steps are also compared with drags of the same end (tests/harms.tests).
+- Which spans a refused rename names. That's compared with the same model. A rename's speed is compared with a restore's (test/codebook.stet).
 - Which error a refused correction gets, which correction or spans it names, and that errors and reports list each span or link once and in order. Random corrections are compared with a plain version that follows each byte (tests/corrections.tests), and bad ones are tried by example. Their speed is compared with a restore's (test/anonymize.stet).
 - That a bar reaches no further than its span's boxes, that their order doesn't matter, which lane it takes, which box has a handle if several hold the same end, and what `layout.pick` chooses. These are compared with a plain version, under random boxes (tests/lanes.tests).
 - That left-to-right text uses no more lanes than its deepest stack.
