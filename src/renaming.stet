@@ -68,8 +68,6 @@ proof fn renamed_spans_have_every_conflict(document: Document, spans: [Span], fr
   if are_compatible(rules, spans) {
     prove every a in spans {
       every b in spans { a.id == b.id or not rules.conflict(a.mark(), b.mark()) }
-    } by {
-      conflicts_are_mutual(rules, a.mark(), b.mark())
     }
   }
 }
