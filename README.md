@@ -160,22 +160,22 @@ That also serves a drag so short that both of its ends give the same offset. Pas
 On a text of 300,000 words with 100,000 spans (test/book.stet), an ordinary edit takes microseconds, laying out every line takes about 80 ms, and listing every suggestion about 500 ms, even if the labeled passages begin alike (test/transcript.stet). `remove`, `unlink`, `links_of` and a merge each look at every link, so calling one for every span takes about a second with 20,000 links.
 
 ## What's proved
-These hold for every document, including a restored one. Apart from the last, they're about calls that return.
+These hold for every document, including a restored one. All but the last assume that the call doesn't panic.
 - **Spans.** Every span is nonempty, starts where a word starts, and ends where a word ends. No two break the rules, and every link joins two different spans that exist. Only a correction changes the words, and nothing changes the rules.
-- **Ids.** Once a span is removed or merged away, its id never names a span again, even if the document is then saved and restored.
-- **No lost work.** A refused edit changes nothing. An accepted one, unless it's a correction or a rename, leaves the other spans alone, except those that it reports as merged, which had its label and now lie within it.
-- **Links.** A link is lost only if it's unlinked, if one of its spans is removed, or if its two spans merge. A removal, a merge or a correction reports exactly the links that it drops. A merge moves the others along with their spans, and only `link` makes a new one.
-- **Marking and resizing.** A drag snaps to exactly the words that it touches, or to the word at its caret if it has no length. If those conflict with nothing, the span goes there, unless one end was dragged to or past the other, or the span is new and all 2^63 ids are used up. It gets more words only if it may merge, and then only text that already had its label. It loses any only if it may trim, which it then reports. A resize never moves the other end inward.
-- **Stepping.** An accepted step moves the end the way that was asked. If a move of one word conflicts with nothing, that's the move that it makes. The other end only moves in a merge, and then outward, over text that already had the label.
+- **Ids.** Once a span is removed or merged away, its id never names a span again, even if the document is then saved and restored. Going back to an earlier save does free the ids that were given out after it.
+- **No lost work.** A refused edit changes nothing. Apart from a correction or a rename, an accepted edit changes only its own span and those that it absorbs, which had its label and now lie within it. It reports those as `merged`, except the one whose id a new mark takes over.
+- **Links.** A link is lost only if it's unlinked, if one of its spans is removed, or if its two spans merge. A removal, a merge or a correction reports exactly the links that it drops. A merge moves the others along with their spans, and two that become the same are kept as one, with no report. Only `link` makes a new one.
+- **Marking and resizing.** A drag snaps to exactly the words that it touches, or to the word at its caret if it has no length. If the span would conflict with nothing there, that's where it goes, unless one end was dragged to or past the other, or it's new and all 2^63 ids are used up. It gets more than those words only if it may merge, and then only text that already had its label. It gets fewer only if it may trim, and the trim is reported. A resize never moves the other end inward.
+- **Stepping.** An accepted step moves the end the way that was asked. If a move of one word conflicts with nothing, that's the move that it makes. The other end moves only if the step may merge, and then outward, over text that already had the label.
 - **Renaming.** A rename is accepted exactly when no two spans would conflict afterward. Then every span with the old name has the new one. If it's refused, none is renamed. No id, passage, link or other label changes, and no span is lost or new. It returns exactly the spans that changed, once each and as they are now, by where they start and then the longer first.
 - **Corrections.** A call is accepted exactly when its corrections are well placed and produce the given text, no span would be lost unless that's allowed, and no two spans conflict where they end up. Each span then has its id and label, and exactly the new words that touch the text it kept or gained. If there are none it's reported as removed, as it was. No span is new, and those reported as changed are exactly the survivors whose phrase differs. A span that no correction touches keeps its phrase, if it still starts and ends on word boundaries.
 - **Picking.** `document.pick` chooses a span whenever one covers the offset. It takes the shortest, or the next after the selected one, and the newer of two with the same length.
-- **Clicks.** `word_at` gives none unless the point is on a line's text and in a box. It gives a word exactly when that word is drawn at the point in the leftmost such box, taking the box's bytes to be equally wide. A layout has every word that its boxes show, and none that the document doesn't.
-- **Bars.** Rows are stacked from y = 0, with room for their lanes. Two bars in one lane never overlap. Each box has a bar under its whole width for every span that has text in it, and every bar belongs to a span of the document.
-- **Handles.** A bar has `start_x` exactly when it `has_start`. That x is where reading begins, in a box that's over the bar and holds the span's first character. Every box that holds that character has a bar under it with the start. The same goes for the end, at the edge where reading stops.
+- **Clicks.** `word_at` gives the document's word that's at the point, or none if there's no word there or the point isn't in a box. Where boxes overlap, the leftmost decides. It takes a box's bytes to be equally wide, so in a box with several words, its answer may not be the word on the screen.
+- **Bars.** Rows are stacked from y = 0, each starting where the one above it ends. Two bars in one lane never overlap. Each box has a bar under its whole width for every span that has text in it, and every bar belongs to a span of the document.
+- **Handles.** A bar has `start_x` exactly when it `has_start`. That x is an edge of a box that's over the bar and holds the span's first character: the edge where reading begins. Every box that holds that character has a bar under it with the start. The same goes for the end, at the edge where reading stops.
 - **Suggestions.** A suggestion repeats its source's label and phrase, on whole words where the rules allow it, and holds that text as its `phrase`. They're listed in reading order. Listing them can't change a document, since those calls only read it. Accepting one adds exactly its mark, and succeeds exactly when `add` would and its passage still holds its phrase.
-- **Saving.** Under the same words and rules, what `save` gives is never refused, and restores to the same spans and links and no others. Any other `Saved` is refused if it has another text's checksum, a bad id, or a span or link that breaks a rule, and otherwise comes back whole. The proof stops at that value, and doesn't cover its JSON.
-- **Crashes and hangs.** Every call ends, and no index, lookup or sum in the package can fail. That leaves five calls of `panic`. Four are checks on the package's own work, and it's only tested that they're never reached. The fifth is in `lane_top`, for a lane so far down that its position doesn't fit in an Int.
+- **Saving.** Under the same words and rules, what `save` gives is never refused, and restores to the same spans and links and no others. Any other `Saved` is refused if its checksum isn't the text's, or it has a bad id or a span or link that breaks a rule, and otherwise comes back whole. The proof stops at that value, and doesn't cover its JSON.
+- **Crashes and hangs.** Every call ends, and no index, lookup or sum in the package can fail. That leaves five calls of `panic`. Four are checks on the package's own work, and it's only tested that they're never reached. The fifth is in `lane_top`, for a lane so far down that its position doesn't fit in an Int. Your own code also panics if it passes a height that's out of range, such as 0.
 
 The laws about several calls are in proved.stet, and the other claims are beside their code.
 
@@ -184,6 +184,7 @@ The laws about several calls are in proved.stet, and the other claims are beside
 - Which spans a refused rename names. That's compared with the same model. A rename's speed is compared with a restore's (test/codebook.stet).
 - Which error a refused correction gets, which correction or spans it names, and that errors and reports list each span or link once and in order. Random corrections are compared with a plain version that follows each byte (tests/corrections.tests), and bad ones are tried by example. Their speed is compared with a restore's (test/anonymize.stet).
 - That a bar reaches no further than its span's boxes, that their order doesn't matter, which lane it takes, which box has a handle if several hold the same end, and what `layout.pick` chooses. These are compared with a plain version, under random boxes (tests/lanes.tests).
+- That each lane is as high as you asked, and is where `lane_top` says (src/layout.tests).
 - That left-to-right text uses no more lanes than its deepest stack.
 - That no suggestion is missed or repeated, and that its source is the first matching span. These are compared with a search of every passage.
 - Which box counts as the leftmost, and that marking what `word_at` gives labels the word that was clicked. Clicks on random text and boxes are compared with what's drawn there (tests/clicks.tests).
