@@ -1,7 +1,7 @@
 # Notes
 
 ## Open questions
-- What should a rename do if the new name breaks the overlap rules? The ticket gives every span the new name, but a Person inside a Quote may not be allowed there under another name, and two codes on one passage would become the same mark twice. Rule 2 comes first, so the whole rename is refused. It doesn't merge spans (rule 13), or give the new name the old one's rules (rule 12).
+None.
 
 ## Rules that must always hold
 1. Every span has at least one word. It starts where a word starts, and ends where a word ends.
@@ -18,6 +18,7 @@
 12. Only a correction changes the words, and no call changes the rules.
 13. A rename changes only labels, and only on spans that had the old name. It loses no span and no link.
 14. A rename is never half done.
+15. A rename that would break the rules is refused whole. It neither merges spans nor carries the old name's rules over.
 
 ## Other rules
 - A drag takes every word that it touches, however slightly.
