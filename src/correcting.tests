@@ -45,6 +45,89 @@ test "a span gains an insertion inside it, and the rest of a word that grew" {
   expect report == Corrected { changed: document.spans() }
 }
 
+fn labeled(text: Str, label: Str, phrase: Str) -> Document {
+  var document = sample(text)
+  put(edit document, label, phrase)
+  document
+}
+
+test "a span keeps a last word that's deleted and then inserted" {
+  var document = labeled("on the night shfit", "Work", "night shfit")
+  report = document.correct([fix(13, 18, ""), fix(18, 18, "shift")], spaced("on the night shift"))
+  expect document.spans() == [span(1, "Work", 7, 18)]
+  expect report == Corrected { changed: document.spans() }
+}
+
+test "a span keeps a first word that's inserted and then deleted" {
+  var document = labeled("on the night shfit", "Work", "night shfit")
+  report = document.correct([fix(7, 7, "day"), fix(7, 12, "")], spaced("on the day shfit"))
+  expect document.spans() == [span(1, "Work", 7, 16)]
+  expect report == Corrected { changed: document.spans() }
+}
+
+test "a span keeps its only word, whether the deletion or the insertion comes first" {
+  var document = labeled("I met Adda today", "Person", "Adda")
+  corrections = each([fix(6, 10, ""), fix(10, 10, "Ada")], [fix(6, 6, "Ada"), fix(6, 10, "")])
+  report = document.correct(corrections, spaced("I met Ada today"))
+  expect document.spans() == [span(1, "Person", 6, 9)]
+  expect report == Corrected { changed: document.spans() }
+}
+
+test "a span gains every insertion at a deleted end, but is lost if they have no word" {
+  var document = labeled("I met Adda today", "Person", "Adda")
+  expect document.correct([fix(6, 10, ""), fix(10, 10, " ")], spaced("I met   today")) fails :lost([
+    SpanId(1),
+  ])
+
+  corrections = [fix(6, 10, ""), fix(10, 10, "Ada"), fix(10, 10, " Lovelace")]
+  _ = document.correct(corrections, spaced("I met Ada Lovelace today"))
+  expect document.spans() == [span(1, "Person", 6, 18)]
+}
+
+test "an insertion at an end stays outside, unless a deletion within the span reaches that end" {
+  (first, second, text, end) = each(
+    (fix(18, 18, " again"), fix(18, 24, ""), "on the night shift again", 18),
+    (fix(13, 18, "bus"), fix(18, 18, " again"), "on the night bus again today", 16),
+    (fix(7, 13, ""), fix(18, 18, " again"), "on the shift again today", 12),
+    (fix(13, 24, ""), fix(24, 24, "bus"), "on the night bus", 12),
+    (fix(18, 18, ""), fix(18, 18, " again"), "on the night shift again today", 18),
+  )
+
+  var document = labeled("on the night shift today", "Work", "night shift")
+  report = document.correct([first, second], spaced(text))
+  expect document.spans() == [span(1, "Work", 7, end)]
+  expect report == Corrected { changed: if end == 18 { [] } else { document.spans() } }
+}
+
+// Every character is a word of three bytes.
+fn chinese(text: Str) -> Words {
+  Words.new(text, List.filled_by(text.size / 3, at => Passage { start: at * 3, end: at * 3 + 3 }))
+}
+
+fn at_home(rules: Rules) -> Document {
+  var document = Document.new(chinese("我在家"), rules)
+  put(edit document, "A", "我")
+  put(edit document, "B", "在")
+  document
+}
+
+test "an insertion between two spans goes to the one whose word was deleted" {
+  var document = at_home(Rules.new())
+  report = document.correct([fix(0, 3, ""), fix(3, 3, "你")], chinese("你在家"))
+  expect document.spans() == [span(1, "A", 0, 3), span(2, "B", 3, 6)]
+  expect report == Corrected { changed: [span(1, "A", 0, 3)] }
+}
+
+test "two spans that gain the same insertion have to obey the rules" {
+  corrections = [fix(0, 3, ""), fix(3, 3, "你"), fix(3, 6, "")]
+  var apart = at_home(Rules.new()), overlapping = at_home(Rules.new(:overlapping))
+  expect apart.correct(corrections, chinese("你家")) fails :conflict([SpanId(1), SpanId(2)])
+
+  report = overlapping.correct(corrections, chinese("你家"))
+  expect overlapping.spans() == [span(1, "A", 0, 3), span(2, "B", 0, 3)]
+  expect report == Corrected { changed: overlapping.spans() }
+}
+
 test "a span loses what it shared with a correction, and sheds the gap" {
   var document = interview()
   report = document.correct([fix(13, 21, "a day")], spaced("I met Ada on a day shift"))
