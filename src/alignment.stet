@@ -1,7 +1,7 @@
 // How a corrected text lines up with the text that it came from.
 
 import ./marks { SpanId }
-import ./passage { Passage }
+import ./passage { Passage, Side }
 
 // A passage of the old text, and what replaces it. An empty passage inserts, and an empty
 // replacement deletes.
@@ -262,15 +262,26 @@ internal spec fn Alignment.gives_to(self, passage: Passage, at: Int) -> Bool {
     is_in_stretch(@swaps, k, was_at, was_at + 1) and passage.start <= was_at < passage.end
   })
     or any swap in @swaps {
-      swap.after.start <= at < swap.after.end and gains(passage, swap.before)
+      swap.after.start <= at < swap.after.end and @gains(passage, swap.before)
     }
 }
 
-spec fn gains(passage: Passage, replaced: Passage) -> Bool {
+spec fn Alignment.gains(self, passage: Passage, replaced: Passage) -> Bool {
   if replaced.start == replaced.end {
     passage.start < replaced.start < passage.end
+      or (replaced.start == passage.start and @deletes_up_to(passage, :start))
+      or (replaced.start == passage.end and @deletes_up_to(passage, :end))
   } else {
     passage.start <= replaced.start and replaced.end <= passage.end
+  }
+}
+
+// Some text that lies wholly within a passage, and reaches this end of it, is replaced by nothing.
+spec fn Alignment.deletes_up_to(self, passage: Passage, side: Side) -> Bool {
+  any swap in @swaps {
+    passage.start <= swap.before.start < swap.before.end <= passage.end
+      and swap.before.at(side) == passage.at(side)
+      and swap.after.start == swap.after.end
   }
 }
 

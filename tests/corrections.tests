@@ -80,9 +80,16 @@ fn some_corrections(edit rng: random.Rng, text: Str) -> List<Correction> {
 // A byte of the new text, and the spans whose text it is.
 data Byte { value: u8, owners: List<SpanId> }
 
-fn gains(span: Passage, replaced: Passage) -> Bool {
-  if replaced.start == replaced.end { return span.start < replaced.start < span.end }
-  span.start <= replaced.start and replaced.end <= span.end
+fn gains(span: Passage, replaced: Passage, corrections: [Correction]) -> Bool {
+  if replaced.start < replaced.end { return span.contains(replaced) }
+  deleted = corrections
+    .filter(other => other.passage.start < other.passage.end and other.replacement.is_empty())
+    .map(deletion => deletion.passage)
+    .filter(passage => span.contains(passage))
+
+  span.start < replaced.start < span.end
+    or (replaced.start == span.start and deleted.any(passage => passage.start == span.start))
+    or (replaced.start == span.end and deleted.any(passage => passage.end == span.end))
 }
 
 fn new_bytes(document: Document, corrections: [Correction]) -> List<Byte> {
@@ -91,7 +98,8 @@ fn new_bytes(document: Document, corrections: [Correction]) -> List<Byte> {
   var bytes = List<Byte>()
   for at in 0..=text.size {
     for correction in corrections.filter(correction => correction.passage.start == at) {
-      owners = spans.filter(span => gains(span.passage, correction.passage)).map(span => span.id)
+      gainers = spans.filter(span => gains(span.passage, correction.passage, corrections))
+      owners = gainers.map(span => span.id)
       for value in correction.replacement.bytes { bytes.push(Byte { value, owners }) }
     }
 
@@ -189,6 +197,36 @@ test "one correction after another agrees with the plain version" (seed: u64) {
     expected = plain_answer(document, corrections, words, on_lost)
     expect answer(edit document, corrections, words, on_lost) == expected
     if expected is :accepted(..) { add_spans_and_links(edit rng, edit document) }
+  }
+}
+
+// This doesn't use the plain version, which shares the package's reading of the rules.
+test "a deletion and an insertion at one place, in either order, do what a replacement does" (
+  seed: u64,
+) {
+  var rng = random.new(seed)
+  document = some_document(edit rng)
+  stops = boundaries(document.words.text)
+  for at, start in stops {
+    for end in stops[at + 1..].first_items(6) {
+      passage = Passage { start, end }
+
+      // No span gains a replacement that crosses its edge, though the insertion may fall inside it.
+      if document.overlapping(passage).any(span => not span.passage.contains(passage)) { continue }
+
+      replacement = some_text(edit rng, 3)
+      whole = [Correction { passage, replacement }]
+      deletion = Correction { passage, replacement: "" }
+      words = some_words(edit rng, new_text(document, whole))
+      for as_a_diff in [
+        [Correction { passage: Passage { start, end: start }, replacement }, deletion],
+        [deletion, Correction { passage: Passage { start: end, end }, replacement }],
+      ] {
+        var one = copy document, other = copy document
+        expect answer(edit one, as_a_diff, words, :remove)
+          == answer(edit other, whole, words, :remove)
+      }
+    }
   }
 }
 
