@@ -19,6 +19,7 @@ None.
 13. A rename changes only labels, and only on spans that had the old name. It loses no span and no link.
 14. A rename is never half done.
 15. A rename that would break the rules is refused whole. It neither merges spans nor carries the old name's rules over.
+16. A span keeps a word that's corrected by a deletion within it and an insertion at the same place, whichever is listed first.
 
 ## Other rules
 - A drag takes every word that it touches, however slightly.

@@ -124,6 +124,8 @@ It prints `Reread Work: night shift`.
 
 A span keeps its id, its label, its links and whatever of its text wasn't replaced. It gains a replacement whose passage lay wholly within it, and an insertion that's strictly inside it. A correction that reaches past its edge takes away the part that they shared. The span then takes every new word that its text touches, and sheds any gap at its ends. So an empty list moves the spans onto new word boundaries in the same text. A span that touches no new word is lost.
 
+**A word may be deleted and inserted, as a diff gives it,** in either order. A span gains every insertion at one of its ends if the same call has a deletion that lies wholly within the span and reaches that end. A deletion replaces some text by nothing. Such an insertion is taken for a replacement, even if it was meant to lie outside the span. If two spans gain the same insertion, the overlap rules apply as usual.
+
 The call is all or nothing, and fails with the first `CorrectionError` that applies.
 
 | Error | Why |
@@ -182,7 +184,7 @@ The laws about several calls are in proved.stet, and the other claims are beside
 ## What's only tested
 - Whether a conflicting mark is accepted after a trim or a merge, which part a trim keeps, which spans a merge absorbs, where a step lands if one word doesn't fit, which refusal an edit gets, and the order of spans and links. These are compared with a plain model, on random edits under random rules (tests/edits.tests). Steps are also compared with drags of the same end (tests/harms.tests).
 - Which spans a refused rename names. That's compared with the same model. A rename's speed is compared with a restore's (test/codebook.stet).
-- Which error a refused correction gets, which correction or spans it names, and that errors and reports list each span or link once and in order. Random corrections are compared with a plain version that follows each byte (tests/corrections.tests), and bad ones are tried by example. Their speed is compared with a restore's (test/anonymize.stet).
+- Which error a refused correction gets, which correction or spans it names, and that errors and reports list each span or link once and in order. Random corrections are compared with a plain version that follows each byte, and a deletion and an insertion with the replacement that they stand for (tests/corrections.tests). Bad ones are tried by example. Their speed is compared with a restore's (test/anonymize.stet).
 - That a bar reaches no further than its span's boxes, that their order doesn't matter, which lane it takes, which box has a handle if several hold the same end, and what `layout.pick` chooses. These are compared with a plain version, under random boxes (tests/lanes.tests).
 - That each lane is as high as you asked, and is where `lane_top` says (src/layout.tests).
 - That left-to-right text uses no more lanes than its deepest stack.

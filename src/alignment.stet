@@ -127,7 +127,8 @@ fn read_past(text: [u8], offset: Int, piece: [u8]) -> Int fails CorrectionError 
 }
 
 // Returns where a passage's text is now, or none if nothing's left of it. That's whatever wasn't
-// replaced, with the replacements that were wholly within it and the insertions between its ends.
+// replaced, with the replacements that were wholly within it, the insertions between its ends, and
+// those at an end that a deletion within it reaches.
 internal fn Alignment.carry(self, passage: Passage) -> Passage? {
   proved require 0 <= passage.start < passage.end <= Size.largest()
 
@@ -146,13 +147,25 @@ internal fn Alignment.carry(self, passage: Passage) -> Passage? {
     }
   }
 
-  start = @carry_start(passage.start)
-  end = @carry_end(passage.end)
+  start = @carry_start(passage.start, gains_insertions: @is_deleted_at(passage, :start))
+  end = @carry_end(passage.end, gains_insertions: @is_deleted_at(passage, :end))
   if start < end { Passage { start, end } } else { none }
 }
 
-// A start goes after any insertion at it, and after the replacement for a passage that it's inside.
-fn Alignment.carry_start(self, start: Int) -> Int {
+// Whether a passage's first or last byte is taken by a deletion that lies wholly within it.
+fn Alignment.is_deleted_at(self, passage: Passage, side: Side) -> Bool {
+  proved require 0 <= passage.start < passage.end
+
+  claim result == @deletes_up_to(passage, side)
+
+  byte = if side == :start { passage.start } else { passage.end - 1 }
+  swap = @swaps.get(@swaps.partition_point(swap => swap.before.end <= byte)) else return false
+  swap.before.start <= byte and passage.contains(swap.before) and swap.after.start == swap.after.end
+}
+
+// A start goes after the replacement for a passage that it's inside, and after any insertions at it
+// that it doesn't gain.
+fn Alignment.carry_start(self, start: Int, gains_insertions: Bool) -> Int {
   proved require 0 <= start <= Size.largest()
 
   claim every k in 0..=@swaps.size {
@@ -162,25 +175,29 @@ fn Alignment.carry_start(self, start: Int) -> Int {
   }
 
   claim every k in 0..=@swaps.size {
-    if is_in_stretch(@swaps, k, start, start + 1) { result == start + shift(@swaps, k) }
+    if not gains_insertions and is_in_stretch(@swaps, k, start, start + 1) {
+      result == start + shift(@swaps, k)
+    }
   }
 
   claim every swap in @swaps {
-    if swap.before.start < start or swap.before.end <= start {
+    if swap.before.start < start or (swap.before.end <= start and not gains_insertions) {
       swap.after.end <= result
     } else {
       result <= swap.after.start
     }
   }
 
-  passed = @swaps.partition_point(swap => swap.before.start < start or swap.before.end <= start)
+  passed = @swaps.partition_point(
+    swap => swap.before.start < start or (swap.before.end <= start and not gains_insertions)
+  )
   last = @swaps[..passed].last() else return start
   last.after.end + max(start - last.before.end, 0)
 }
 
-// An end stays before any insertion at it, and before the replacement for a passage that it's
-// inside.
-fn Alignment.carry_end(self, end: Int) -> Int {
+// An end stays before the replacement for a passage that it's inside, and before any insertions at
+// it that it doesn't gain.
+fn Alignment.carry_end(self, end: Int, gains_insertions: Bool) -> Int {
   proved require 0 <= end <= Size.largest()
 
   claim every k in 0..=@swaps.size {
@@ -190,18 +207,22 @@ fn Alignment.carry_end(self, end: Int) -> Int {
   }
 
   claim every k in 0..=@swaps.size {
-    if is_in_stretch(@swaps, k, end - 1, end) { result == end + shift(@swaps, k) }
+    if not gains_insertions and is_in_stretch(@swaps, k, end - 1, end) {
+      result == end + shift(@swaps, k)
+    }
   }
 
   claim every swap in @swaps {
-    if swap.before.start < end and swap.before.end <= end {
+    if swap.before.end <= end and (swap.before.start < end or gains_insertions) {
       swap.after.end <= result
     } else {
       result <= swap.after.start
     }
   }
 
-  passed = @swaps.partition_point(swap => swap.before.start < end and swap.before.end <= end)
+  passed = @swaps.partition_point(
+    swap => swap.before.end <= end and (swap.before.start < end or gains_insertions)
+  )
   if @swaps.get(passed) is some(next) and next.before.start < end { return next.after.start }
   last = @swaps[..passed].last() else return end
   last.after.end + (end - last.before.end)

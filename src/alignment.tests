@@ -17,10 +17,19 @@ test "a passage gains a replacement that's wholly within it" {
   expect carried([fix(2, 5, "X")], "abXfg") == "X"
 }
 
-test "a passage gains an insertion only between its ends" {
+test "with nothing deleted, a passage gains an insertion only between its ends" {
   expect carried([fix(2, 2, "X"), fix(3, 3, "Y"), fix(3, 3, "Z"), fix(5, 5, "W")], "abXcYZdeWfg")
     == "cYZde"
   expect carried([fix(2, 2, "X"), fix(2, 5, "Y"), fix(5, 5, "Z")], "abXYZfg") == "Y"
+}
+
+test "a passage gains the insertions at each end that a deletion within it reaches" {
+  expect carried([fix(2, 2, "X"), fix(2, 3, ""), fix(5, 5, "Z")], "abXdeZfg") == "Xde"
+  expect carried([fix(2, 2, "X"), fix(4, 5, ""), fix(5, 5, "Z")], "abXcdZfg") == "cdZ"
+  expect carried([fix(2, 2, "W"), fix(2, 2, "X"), fix(2, 5, ""), fix(5, 5, "Z")], "abWXZfg")
+    == "WXZ"
+  expect carried([fix(1, 2, "X"), fix(2, 5, ""), fix(5, 6, "Z")], "aXZg") is none
+  expect carried([fix(2, 2, "X"), fix(2, 6, "")], "abXg") is none
 }
 
 test "a correction that reaches past an edge takes away the shared part, even if it repeats it" {
