@@ -1,7 +1,7 @@
 import ./document { Document, Layout, Line, Point, TextBox }
 import ./passage { Passage }
 import ./rules { Rules }
-import ./samples { put, sample, wrapped }
+import ./samples { fix, put, sample, spaced, wrapped }
 import ./words { Drag, Words }
 
 test "a drag between two points marks the words between them, across lines" {
@@ -146,6 +146,19 @@ test "any piece of a split word gives all of it, even if the rest isn't laid out
     [text_box(0, 4, 0, 32), text_box(4, 9, 0, 40)].map(box => Line { height: 16, boxes: [box] })
   expect words_at(document.layout(lines, 4), [(5, 8), (39, 20), (39, 8)]) == "0-9 0-9 none"
   expect words_at(document.layout([lines[each(0, 1)]], 4), [(5, 8)]) == "0-9"
+}
+
+test "a layout of one line counts from the text's start, and outlasts a correction" {
+  var document = sample("we met overnight here")
+  boxes = [text_box(11, 16, 0, 50), text_box(17, 21, 60, 100)]
+  layout = document.layout([Line { height: 16, boxes }], 4)
+  if each(false, true) {
+    _ = document.correct([fix(0, 7, "")], spaced("overnight here"))
+  }
+
+  expect words_at(layout, [(5, 8)]) == "7-16"
+  expect layout.offset_at(Point { x: 10, y: 8 }) == 12
+  expect layout.offset_at(Point { x: 70, y: 8 }) == 18
 }
 
 test "in a box of several words, the character under the point decides" {

@@ -1,0 +1,61 @@
+// Checks that keeping a layout for each page of a book takes about the memory of one layout of it
+// all. Sizes are compared with each other, so the machine doesn't matter.
+
+import spans { Document, Line, Mark, Point, Rules, TextBox, Words }
+import unix { Process }
+
+const word_count = 300_000
+const words_per_line = 12
+
+fn coded() -> Document {
+  text = List.filled_by(word_count, at => "w{at}").join(" ")
+  var document = Document.new(Words.split_where(text, char => char == ' '), Rules.new())
+  for at in 0..word_count by 3 {
+    _ = document.add(Mark { label: "Term", passage: document.words.list[at] })
+  }
+
+  document
+}
+
+fn wrapped(words: Words) -> List<Line> {
+  words.list.chunks(words_per_line).map(line => {
+    margin = line[0].start
+    boxes = line.map(passage => {
+      TextBox { passage, left: passage.start - margin, right: passage.end - margin }
+    })
+
+    Line { height: 20, boxes }
+  })
+}
+
+fn peak_megabytes() -> Int {
+  :ok(_, _, peak) = Process.resource_usage() else panic("the system reports its memory")
+  peak / 1_000_000
+}
+
+// Keeps a layout of each page, clicks on every word, and returns the most memory used so far.
+fn peak_for(document: Document, page_count: Int, page: fn(Int) -> List<Line>) -> Int {
+  layouts = List.filled_by(page_count, number => document.layout(page(number), 4))
+  for layout in layouts {
+    for row in layout.rows {
+      for box in row.line.boxes {
+        point = Point { x: box.left, y: row.top }
+        if layout.word_at(point) != box.passage or layout.offset_at(point) != box.passage.start {
+          panic("expected each click to give its own word")
+        }
+      }
+    }
+  }
+
+  peak_megabytes()
+}
+
+fn main() {
+  document = coded()
+  lines = wrapped(document.words)
+  before = peak_megabytes()
+  whole = peak_for(document, 1, _ => copy lines) - before
+  pages = peak_for(document, lines.size / 40, number => copy lines[number * 40..][..40]) - before
+  Console.print("one layout: {whole} MB, pages: {pages} MB")
+  if pages > whole * 2 { panic("pages take much more memory than one layout") }
+}
