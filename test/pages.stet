@@ -1,5 +1,6 @@
 // Checks that keeping a layout for each page of a book takes about the memory of one layout of it
-// all. Sizes are compared with each other, so the machine doesn't matter.
+// all, however the book is cut up. Sizes are compared with each other, so the machine doesn't
+// matter.
 
 import spans { Document, Line, Mark, Point, Rules, TextBox, Words }
 import unix { Process }
@@ -50,12 +51,32 @@ fn peak_for(document: Document, page_count: Int, page: fn(Int) -> List<Line>) ->
   peak_megabytes()
 }
 
+// What a page shows besides its own lines. The note is the book's last line.
+type Extra = nothing | running_head | note_beside
+
+fn page(lines: [Line], number: Int, height: Int, extra: Extra) -> List<Line> {
+  var shown = copy lines[number * height..(number + 1) * height]
+  match extra {
+    :nothing => {}
+    :running_head => shown.insert(0, lines[0])
+    :note_beside => for box in lines[lines.size - 1].boxes {
+      shown[0].boxes.push(TextBox { ..box, left: box.left + 200, right: box.right + 200 })
+    }
+  }
+
+  shown
+}
+
 fn main() {
   document = coded()
   lines = wrapped(document.words)
   before = peak_megabytes()
   whole = peak_for(document, 1, _ => copy lines) - before
-  pages = peak_for(document, lines.size / 40, number => copy lines[number * 40..][..40]) - before
-  Console.print("one layout: {whole} MB, pages: {pages} MB")
-  if pages > whole * 2 { panic("pages take much more memory than one layout") }
+  for height in [200, 40, 10] {
+    for extra in Extra.all {
+      pages = peak_for(document, lines.size / height, at => page(lines, at, height, extra)) - before
+      Console.print("pages of {height} lines with {extra}: {pages} MB, against {whole} MB")
+      if pages > whole * 2 { panic("pages take much more memory than one layout") }
+    }
+  }
 }
