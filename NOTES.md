@@ -20,6 +20,7 @@ None.
 14. A rename is never half done.
 15. A rename that would break the rules is refused whole. It neither merges spans nor carries the old name's rules over.
 16. A span keeps a word that's corrected by a deletion within it and an insertion at the same place, whichever is listed first.
+17. Saving time or memory changes no answer.
 
 ## Other rules
 - A drag takes every word that it touches, however slightly.

@@ -142,6 +142,8 @@ Afterward, lay out again and list the suggestions again. Save the corrected text
 ## Drawing
 `document.layout(lines, lane_height)` takes each line's height, and a box for each word or piece of a word, in whole units of your choice. It returns a row for each line, stacked from y = 0 with room for its lanes. A span keeps its lane as it wraps. If you place the lines yourself, just use `row.lanes`. Lay out again after each edit.
 
+A layout shows the document as it was, and only keeps a copy of the text and words that are in its boxes. So a layout for each page of a book takes about the memory of one for the whole book (test/pages.stet).
+
 A bar that has its span's start (`has_start`) gives that handle's x as `start_x`, and likewise `end_x`. A bar without that end gives none. Use these and not the bar's edges, since right-to-left text starts on the right, and in mixed text an end may be in the middle. Set `is_right_to_left` on the boxes of such text.
 
 A box may hold several words, but a bar is as wide as its boxes, and its handles are at their edges. A height that's out of range, such as 0, panics unless you check it with `Height.of`.
@@ -190,4 +192,4 @@ The laws about several calls are in proved.stet, and the other claims are beside
 - That left-to-right text uses no more lanes than its deepest stack.
 - That no suggestion is missed or repeated, and that its source is the first matching span. These are compared with a search of every passage.
 - Which box counts as the leftmost, and that marking what `word_at` gives labels the word that was clicked. Clicks on random text and boxes are compared with what's drawn there (tests/clicks.tests).
-- Pointer offsets, which boxes are refused, splitting a text into words, and the saved JSON.
+- Pointer offsets, a layout's memory, which boxes are refused, splitting a text into words, and the saved JSON.

@@ -19,6 +19,7 @@ import json { Json }
 import ./alignment {
   Alignment, Correction, CorrectionError, only_moves, produces, untouched_text_is_kept,
 }
+import ./excerpts { Excerpts }
 import ./marks { Marks, SpanId }
 import ./passage { Passage, Side, is_part_of }
 import ./rules { Mark, Rules, conflicts_are_mutual }

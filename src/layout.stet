@@ -83,11 +83,11 @@ spec fn are_stacked(rows: [Row]) -> Bool {
 // A picture of the document as it was when it was laid out. The rows are stacked from y = 0.
 pub type Layout {
   pub readonly rows: List<Row>,
-  words: Words,  // Just those around its lines, so that laying out a screen doesn't copy a book's.
+  shown: Excerpts,  // Just the text in its boxes, so that laying out a page doesn't copy a book.
 }
   claim are_stacked(@rows)
   claim every row in @rows {
-    every box in row.line.boxes { is_part_of(@words.text, box.passage) }
+    every box in row.line.boxes { @shown.has(box.passage) }
   }
   claim every row in @rows {
     every lane in row.lanes {
@@ -105,20 +105,7 @@ pub fn Document.layout(self, lines: [Line], lane_height: Height) -> Layout fails
     result.rows.size == lines.size and every at, row in result.rows { @is_drawn(lines[at], row) }
   }
 
-  // It has every word that its boxes show, and no word that the document doesn't have.
-  claim if succeeds {
-    every word in result.words.list { @words.list.has(word) }
-  }
-
-  claim if succeeds {
-    every line in lines {
-      every box in line.boxes {
-        every word in @words.list {
-          if word.overlaps(box.passage) { result.words.list.has(word) }
-        }
-      }
-    }
-  }
+  claim if succeeds { identical(result.shown.source, @words) }
 
   var rows = List<Row>(), last_lanes = Map<SpanId, Size>()
   for number, line in lines {
@@ -145,21 +132,8 @@ pub fn Document.layout(self, lines: [Line], lane_height: Height) -> Layout fails
     rows.push(row)
   }
 
-  Layout { rows, words: @words.narrowed_to(extent(lines)) }
-}
-
-// Returns the shortest passage that contains every box. If there are none, it overlaps nothing.
-fn extent(lines: [Line]) -> Passage {
-  claim every line in lines {
-    every box in line.boxes { result.contains(box.passage) }
-  }
-
-  var passage = Passage { start: Int.max_value(), end: 0 }
-  for line in lines {
-    for box in line.boxes { passage = passage.joined(box.passage) }
-  }
-
-  passage
+  passages = lines.flat_map(line => line.boxes.map(box => box.passage))
+  Layout { rows, shown: Excerpts.new(@words, passages) }
 }
 
 fn Document.is_drawable(self, box: TextBox) -> Bool {

@@ -6,7 +6,7 @@ part of document
 // that overlap there, the leftmost decides. Returns none if the point isn't on a word.
 pub fn Layout.word_at(self, point: Point) -> Passage? {
   claim if result is some(word) {
-    @words.list.has(word) and any row in @rows {
+    @shown.source.list.has(word) and any row in @rows {
       row.has_text_at(point.y) and any box in row.line.boxes { box.draws(word, point.x) }
     }
   }
@@ -14,7 +14,7 @@ pub fn Layout.word_at(self, point: Point) -> Passage? {
   claim every row in @rows {
     every box in row.line.boxes {
       if row.has_text_at(point.y) and row.line.is_leftmost_at(box, point.x) {
-        every word in @words.list { (result == word) == box.draws(word, point.x) }
+        every word in @shown.source.list { (result == word) == box.draws(word, point.x) }
       }
     }
   }
@@ -24,8 +24,7 @@ pub fn Layout.word_at(self, point: Point) -> Passage? {
   box = try row.line.boxes
     .filter(box => box.left <= point.x < box.right)
     .min_by(box => box.screen_order())
-  byte = box.byte_at(point.x)
-  @words.touching(Passage { start: byte, end: byte + 1 }).first()
+  @shown.around(box.passage).word_at(box.byte_at(point.x))
 }
 
 fn TextBox.byte_at(self, x: Int) -> Int {
@@ -44,7 +43,10 @@ fn TextBox.byte_at(self, x: Int) -> Int {
 pub fn Layout.offset_at(self, point: Point) -> Int? {
   if @row_at(point.y) is some(row)
       and row.line.boxes.min_by(box => (box.distance(point.x), box.screen_order())) is some(box) {
-    return box.offset_at(@words.text, point.x)
+    excerpt = @shown.around(box.passage)
+    base = excerpt.passage.start
+    passage = Passage { start: box.passage.start - base, end: box.passage.end - base }
+    return base + TextBox { ..box, passage }.offset_at(excerpt.text, point.x)
   }
 
   if @rows.last_where(row => row.top <= point.y and not row.line.boxes.is_empty()) is some(above) {

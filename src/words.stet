@@ -143,17 +143,6 @@ internal fn Words.touching(self, passage: Passage) -> [Passage] {
   if first < after_last { @list[first..after_last] } else { [] }
 }
 
-// Returns the same text, with only the words that overlap a passage.
-internal fn Words.narrowed_to(self, passage: Passage) -> Words {
-  claim result.text == @text
-  claim every word in result.list { @list.has(word) }
-  claim every word in @list {
-    if word.overlaps(passage) { result.list.has(word) }
-  }
-
-  Words { text: @text, list: @touching(passage) }
-}
-
 fn Words.around(self, passage: Passage) -> Passage? {
   touched = @touching(passage)
   Passage { start: (try touched.first()).start, end: (try touched.last()).end }

@@ -155,3 +155,29 @@ test "a click anywhere agrees with a plain version, under boxes of any shape" (s
     }
   }
 }
+
+// Each character has a box that's 10 wide, so a click on its near half is at the caret before it.
+test "a layout of scattered pieces of a long text gives their own words and offsets" (seed: u64) {
+  var rng = random.new(seed)
+  pieces = List.filled_by(400, _ => if rng.chance(0.1) { " " } else { alphabet[rng.below(4)] })
+  document = Document.new(Words.split_where(pieces.join(""), char => char == ' '), Rules.new())
+  lines = List.filled_by(1 + rng.below(4), _ => {
+    boxes = List.filled_by(rng.below(6), column => {
+      at = rng.below(pieces.size)
+      start = pieces[..at].sum(piece => piece.size)
+      passage = Passage { start, end: start + pieces[at].size }
+      TextBox { passage, left: column * 10, right: column * 10 + 10 }
+    })
+
+    Line { height: 1, boxes }
+  })
+
+  layout = document.layout(lines, 1)
+  for y, line in lines {
+    for box in line.boxes {
+      expect layout.word_at(Point { x: box.left, y }) == word_of(document, box.passage)
+      expect layout.offset_at(Point { x: box.left + 4, y }) == box.passage.start
+      expect layout.offset_at(Point { x: box.left + 6, y }) == box.passage.end
+    }
+  }
+}
