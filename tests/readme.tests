@@ -1,6 +1,7 @@
 // Runs README.md's way to accept every suggestion, since callers copy it.
 
-import spans { Document, Mark, Passage, Rules, Span, SpanId, Words }
+import random
+import spans { Document, Mark, Passage, Relation, Rules, Span, SpanId, Words }
 
 const readme: [u8] = embed "../README.md"
 const this_file: [u8] = embed "readme.tests"
@@ -31,4 +32,24 @@ test "the loop skips a suggestion that conflicts with an earlier one, and goes o
     Span { id: SpanId(4), label: "Person", passage: listed[0] },
     Span { id: SpanId(5), label: "Person", passage: listed[2] },
   ]
+}
+
+// With only two words, most phrases repeat, and their suggestions overlap.
+test "the loop runs to its end on any document, and leaves nothing to suggest" (seed: u64) {
+  var rng = random.new(seed), rules = Rules.new()
+  labels = ["A", "B"]
+  for at, first in labels {
+    for second in labels[at..] { rules.set(first, Relation.all[rng.below(5)], second) }
+  }
+
+  words = spaced(List.filled_by(30, _ => ["a", "b"][rng.below(2)]).join(" "))
+  var document = Document.new(words, rules)
+  for _ in 0..rng.below(6) {
+    first = rng.below(words.list.size - 2)
+    passage = words.list[first].joined(words.list[first + rng.below(3)])
+    _ = document.add(Mark { label: labels[rng.below(2)], passage }) catch :conflict(_) { continue }
+  }
+
+  accept_all(edit document)
+  expect document.suggestions() == []
 }
