@@ -27,7 +27,10 @@ fn main() {
   quote = document.mark("Quote", Drag { from: 0, to: 6 }, :trim).span.id  // Ada said
   _ = document.step(quote, :end, :later)  // Ada said hello
   document.link(Link { from: quote, kind: "said by", to: person })
-  for suggestion in document.suggestions() { _ = document.accept(suggestion) }  // the other Ada
+  for suggestion in document.suggestions() {  // the other Ada
+    // It may conflict with one that was just accepted.
+    _ = document.accept(suggestion) catch _ { continue }
+  }
 
   _ = document.mark("Place", Drag { from: 9, to: 12 }) catch refusal {
     Console.print("Refused: {refusal}")
@@ -90,6 +93,8 @@ An edit that can't be made fails with a `Refusal`, which names any spans that ar
 | `:merge_and_trim` | is merged, and then trimmed. It only absorbs the spans that it still reaches. |
 
 If that doesn't make it fit, it's refused. Otherwise the `Outcome` has the span, and says what was trimmed, merged or dropped.
+
+**Two listed suggestions can conflict with each other,** as "Ada Lovelace" and the "Ada" inside it do if both are a Person. Each is allowed when it's listed, but once you accept one, the other is refused. So to accept them all, skip those that are refused, as the first example does.
 
 ## Renaming a label
 `document.rename_label("Lonely", "Isolation")` keeps each span's id, passage and links. Names match by their exact bytes. The new name may be in use already, which makes two codes one, and spans that had it aren't returned. If no span has the old name, or the two are the same, nothing changes and the list is empty. Link kinds and suggestions that were already listed stay as they are, and a later mark may use the old name.

@@ -70,7 +70,8 @@ fn main() {
   _ = document.step(quote, :end, :later)
 
   for suggestion in document.suggestions() {
-    span = document.accept(suggestion)
+    // It may conflict with one that was just accepted.
+    span = document.accept(suggestion) catch _ { continue }
     Console.print("Accepted {span.label} on another \"{document.phrase(span.id) else ""}\"")
   }
 

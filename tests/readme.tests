@@ -7,7 +7,10 @@ const readme: [u8] = embed "../README.md"
 const this_file: [u8] = embed "readme.tests"
 
 fn accept_all(edit document: Document) {
-  for suggestion in document.suggestions() { _ = document.accept(suggestion) }  // the other Ada
+  for suggestion in document.suggestions() {  // the other Ada
+    // It may conflict with one that was just accepted.
+    _ = document.accept(suggestion) catch _ { continue }
+  }
 }
 
 test "the loop that's tested here is the one in README.md" {
