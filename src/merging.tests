@@ -1,5 +1,8 @@
 import ./document { Link }
-import ./samples { over, put, sample, summary }
+import ./marks { SpanId }
+import ./samples { over, put, sample, span, summary }
+
+fn next(from: Int, to: Int) -> Link { Link { from: SpanId(from), kind: "next", to: SpanId(to) } }
 
 test "a mark joins the spans of its label that it overlaps, under the oldest id" {
   var document = sample()
@@ -68,6 +71,17 @@ test "links follow their spans into a merge" {
     Link { from: a, kind: "said by", to: person },
     Link { from: person, kind: "regrets", to: a },
   ]
+}
+
+test "a link that moves keeps its place, and two that become the same take the earlier place" {
+  var document = sample("a b c d")
+  for word in ["a", "b", "c", "d"] { put(edit document, "Term", word) }
+  for (from, to) in [(2, 3), (3, 4), (1, 2), (1, 3), (4, 2)] { document.link(next(from, to)) }
+
+  outcome = document.mark("Term", over(document, "a b"), :merge)
+  expect outcome.span == span(1, "Term", 0, 3) and outcome.merged == [SpanId(2)]
+  expect outcome.dropped_links == [next(1, 2)]
+  expect document.links() == [next(1, 3), next(3, 4), next(4, 1)]
 }
 
 test "a merge reports every link that it drops" {
