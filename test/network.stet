@@ -1,12 +1,22 @@
-// Checks that merging spans costs no more than removing them, in a document with many links.
-// Times are compared with each other, so the speed of the machine doesn't matter.
+// Checks that merging spans costs no more than removing them, in a document with many links,
+// however they're linked and whichever edit merges them. Times are compared with each other, so the
+// speed of the machine doesn't matter.
 
 import spans { Document, Drag, Link, Mark, Rules, SpanId, Words }
 
 const span_count = 20_000
 
-// Each of the first words is a Term, which is linked to the one three words on.
-fn linked() -> Document {
+// Each span is linked to the one three words on, to the first, or to the one that it'll merge with.
+table Shape | links_left: Int {
+  ring      | 20_000
+  star      | 9_999
+  pairs     | 0
+}
+
+type Way = mark | resize | step
+
+// Each of the first words is a Term.
+fn linked(shape: Shape) -> Document {
   text = List.filled_by(300_000, at => "w{at}").join(" ")
   var document = Document.new(Words.split_where(text, char => char == ' '), Rules.new())
   for at in 0..span_count {
@@ -14,11 +24,15 @@ fn linked() -> Document {
   }
 
   for at in 0..span_count {
-    document.link(Link {
-      from: SpanId(at + 1),
-      kind: "next",
-      to: SpanId((at + 3) % span_count + 1),
-    })
+    to = match shape {
+      :ring => (at + 3) % span_count
+      :star => 0
+      :pairs => at ^ 1
+    }
+
+    if to != at {
+      document.link(Link { from: SpanId(at + 1), kind: "next", to: SpanId(to + 1) })
+    }
   }
 
   document
@@ -26,29 +40,37 @@ fn linked() -> Document {
 
 fn time_to_remove(take document: Document) -> Duration {
   start = Clock.monotonic()
-  for at in 0..span_count { document.remove(SpanId(at + 1)) }
+  for at in reverse 0..span_count { document.remove(SpanId(at + 1)) }
   Clock.monotonic() - start
 }
 
-fn time_to_merge_pairs(take document: Document) -> Duration {
+fn time_to_merge_pairs(take document: Document, way: Way, links_left: Int) -> Duration {
   words = copy document.words.list
   start = Clock.monotonic()
   for at in 0..span_count by 2 {
-    _ = document.mark("Term", Drag { from: words[at].start, to: words[at + 1].end }, :merge)
+    _ = match way {
+      :mark => document.mark("Term", Drag { from: words[at].start, to: words[at + 1].end }, :merge)
+      :resize => document.resize(SpanId(at + 1), :end, words[at + 1].end, :merge)
+      :step => document.step(SpanId(at + 2), :start, :earlier, :merge)
+    }
   }
 
   elapsed = Clock.monotonic() - start
-  if document.spans().size != span_count / 2 or document.links().size != span_count {
-    panic("expected half the spans, and every link")
+  if document.spans().size != span_count / 2 or document.links().size != links_left {
+    panic("expected half the spans, and {links_left} links")
   }
 
   elapsed
 }
 
 fn main() {
-  document = linked()
-  removals = time_to_remove(document)
-  merges = time_to_merge_pairs(document)
-  Console.print("removals: {removals}, merges: {merges}")
-  if merges > removals + 200ms { panic("merging is slower than removing") }
+  for shape in Shape.all {
+    document = linked(shape)
+    removals = time_to_remove(document)
+    for way in Way.all {
+      merges = time_to_merge_pairs(copy document, way, shape.links_left)
+      Console.print("{shape}, by {way}: {merges}, against {removals} for removals")
+      if merges > removals + 200ms { panic("merging is slower than removing") }
+    }
+  }
 }
