@@ -166,7 +166,7 @@ That also serves a drag so short that both of its ends give the same offset. Pas
 
 `word_at` gives the whole word, even from one piece of it. A box includes its left and top edges, but not its right and bottom ones. Within a box it goes by the character under the point, taking the bytes to be equally wide, and reading a right-to-left box from its right. It gives none between boxes, in a lane, on a blank line, off the layout, and on a character that's in no word.
 
-On a text of 300,000 words with 100,000 spans (test/book.stet), an ordinary edit takes microseconds, laying out every line takes about 80 ms, and listing every suggestion about 500 ms, even if the labeled passages begin alike (test/transcript.stet). `remove`, `unlink`, `links_of` and a merge each look at every link, so calling one for every span takes about a second with 20,000 links.
+On a text of 300,000 words with 100,000 spans (test/book.stet), an ordinary edit takes microseconds, laying out every line takes about 80 ms, and listing every suggestion about 500 ms, even if the labeled passages begin alike (test/transcript.stet). `remove`, `unlink`, `links_of` and a merge each look at every link, so calling one for every span takes about a second with 20,000 links. Joining those spans in pairs takes less than removing them (test/network.stet). A merge also has to move each link of the spans that it absorbs.
 
 ## What's proved
 These hold for every document, including a restored one. All but the last assume that the call doesn't panic.

@@ -73,8 +73,8 @@ pub fn Document.correct(
     @phrase(span.id) != words.text[span.passage.start..span.passage.end]
   })
 
-  dropped_links = @links().filter(link => not link.has_both_spans(marks))
-  @link_set.retain(link => link.has_both_spans(marks))
+  dropped_links = links_where(@link_ranks, link => not link.has_both_spans(marks))
+  @link_ranks.retain((link, _) => link.has_both_spans(marks))
   @marks = marks
   @words = words
   Corrected { changed, removed, dropped_links }

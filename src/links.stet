@@ -12,7 +12,7 @@ pub fn Document.links(self) -> List<Link> {
   claim every link: Link { result.has(link) == @has_link(link) }
   claim every link in result { @get(link.from) is not none and @get(link.to) is not none }
 
-  @link_set.keys()
+  links_where(@link_ranks, _ => true)
 }
 
 // Returns the links that start or end at a span.
@@ -21,10 +21,29 @@ pub fn Document.links_of(self, id: SpanId) -> List<Link> {
     result.has(link) == (@has_link(link) and (link.from == id or link.to == id))
   }
 
-  @link_set.filter_map(link => if link.touches(id) { link } else { none })
+  links_where(@link_ranks, link => link.touches(id))
 }
 
-pub fn Document.has_link(self, link: Link) -> Bool { @link_set.has(link) }
+// Returns the links that pass a test, in the order they were made.
+fn links_where(ranks: Map<Link, Int>, is_wanted: pure fn(Link) -> Bool) -> List<Link> {
+  claim every link in result { ranks.has(link) and is_wanted(link) }
+  claim every link, _ in ranks { result.has(link) or not is_wanted(link) }
+
+  var found = List<Int>()
+  for at in 0..ranks.size {
+    invariant every place in found { 0 <= place < at and is_wanted(ranks.key_at(place)) }
+    invariant every done in 0..at {
+      if is_wanted(ranks.key_at(done)) { found.has(done) }
+    }
+
+    if is_wanted(ranks.key_at(at)) { found.push(at) }
+  }
+
+  found.sort_by_int(at => ranks.value_at(at))
+  found.map(at => copy ranks.key_at(at))
+}
+
+pub fn Document.has_link(self, link: Link) -> Bool { @link_ranks.has(link) }
 
 // Adds a link, unless it's already there.
 pub fn Document.link(edit self, link: Link) fails Refusal {
@@ -36,14 +55,15 @@ pub fn Document.link(edit self, link: Link) fails Refusal {
   _ = @existing(link.from)
   _ = @existing(link.to)
   if link.from == link.to { fail :self_link }
-  @link_set.add(link)
+  _ = @link_ranks.get_or_insert(link, @next_rank)
+  @next_rank += 1
 }
 
 // Removes a link, if it's there.
 pub fn Document.unlink(edit self, link: Link) {
   claim not @has_link(link) and keeps_all_but(old self, self, link)
 
-  @link_set.retain(other => other != link)
+  @link_ranks.retain((other, _) => other != link)
 }
 
 spec fn keeps_all_but(before: Document, after: Document, changed: Link) -> Bool {

@@ -119,7 +119,10 @@ fn Document.carry_out(edit self, plan: Plan, id: SpanId, wanted: Passage) -> Out
 
   merged = plan.absorbed.keys().filter(other => other != id)
   var dropped_links = List<Link>()
-  if not merged.is_empty() { dropped_links = redirect_links(edit @link_set, replaced, id) }
+  if not merged.is_empty() {
+    dropped_links = redirect_links(edit @link_ranks, Set.of(merged), id)
+  }
+
   prove every other: SpanId { replaced.has(other) == (other == id or merged.has(other)) }
   @marks.remove_all(merged)
   prove every other_id, other in @marks.by_id {
@@ -170,12 +173,12 @@ spec fn loses_nothing(before: Document, after: Document, outcome: Outcome) -> Bo
 // Each link has moved with its spans, or is reported as dropped because they're now one. No other
 // link is there, and no other is reported.
 spec fn links_follow(before: Document, after: Document, outcome: Outcome) -> Bool {
-  (every link in before.link_set {
+  (every link, _ in before.link_ranks {
     moved = outcome.moved(link)
     if moved.from == moved.to { outcome.dropped_links.has(link) } else { after.has_link(moved) }
   })
-    and (every link in after.link_set {
-      any original in before.link_set { link == outcome.moved(original) }
+    and (every link, _ in after.link_ranks {
+      any original, _ in before.link_ranks { link == outcome.moved(original) }
     })
     and every link in outcome.dropped_links {
       before.has_link(link) and outcome.moved(link).from == outcome.moved(link).to
