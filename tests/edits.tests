@@ -183,3 +183,26 @@ test "a document agrees with the model after every edit" (seed: u64) {
     expect_same(document, model)
   }
 }
+
+// The edits above seldom make two links the same, with a third between them in the order.
+test "links keep the model's order as many linked spans merge" (seed: u64) {
+  var rng = random.new(seed)
+  words = Words.new("x".repeat(500), List.filled_by(word_count, word))
+  var document = Document.new(words, Rules.new())
+  var model = Model { relations: Map.of_pairs([((0, 0), Relation.apart)]) }
+
+  // Each word gets a span, and then the marks grow.
+  for turn in 0..word_count + 6 {
+    first = if turn < word_count { turn } else { rng.below(word_count - 2) }
+    last = if turn < word_count { turn } else { first + 1 + rng.below(2) }
+    drag = Drag { from: word(first).start, to: word(last).end }
+    item = Item { id: model.next_id, label: 0, first, last }
+    expect_same_outcome(
+      answer(() => document.mark("0", drag, :merge)),
+      answer(() => model.place(item, :start, true, false)),
+    )
+
+    for _ in 0..8 { link_both(edit rng, edit document, edit model) }
+    expect_same(document, model)
+  }
+}
