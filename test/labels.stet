@@ -1,15 +1,16 @@
-// Checks that refusing a correction costs about a restore, even with many different labels. Times
-// are compared with each other, so the speed of the machine doesn't matter.
+// Checks that refusing a correction costs about a restore, however many labels there are and
+// however long the wrong words. Times are compared with each other, so the speed of the machine
+// doesn't matter.
 
-import spans { Document, Mark, Passage, Rules, SpanId, Words }
+import spans { DefaultRelation, Document, Mark, Rules, SpanId, Words }
 
 const word_count = 300_000
 const span_count = word_count / 3
 
 // Every third word has a span, and they take the labels in turn.
-fn coded(label_count: Int) -> Document {
+fn coded(label_count: Int, rules: Rules) -> Document {
   text = List.filled_by(word_count, at => "w{at}").join(" ")
-  var document = Document.new(Words.split_where(text, char => char == ' '), Rules.new())
+  var document = Document.new(Words.split_where(text, char => char == ' '), rules)
   for at in 0..span_count {
     _ = document.add(Mark { label: "Code{at % label_count}", passage: document.words.list[at * 3] })
   }
@@ -26,11 +27,11 @@ fn time_to_restore(document: Document) -> Duration {
   elapsed
 }
 
-// The whole text is to be one word.
-fn time_to_refuse(take document: Document) -> Duration {
+// Each new word is a run of this many of the old ones.
+fn time_to_refuse(take document: Document, run_size: Int) -> Duration {
   before = document.save()
-  text = copy document.words.text
-  words = Words.new(text, [Passage { start: 0, end: text.size }])
+  runs = document.words.list.chunks(run_size).map(run => run[0].joined(run[run.size - 1]))
+  words = Words.new(document.words.text, runs)
   start = Clock.monotonic()
   _ = document.correct([], words) catch :conflict(ids) {
     elapsed = Clock.monotonic() - start
@@ -48,10 +49,19 @@ fn time_to_refuse(take document: Document) -> Duration {
   panic("expected a conflict")
 }
 
-fn main() {
-  document = coded(1_000)
+fn check(label_count: Int, default: DefaultRelation, run_size: Int) {
+  document = coded(label_count, Rules.new(default))
   restore = time_to_restore(document)
-  refusal = time_to_refuse(document)
-  Console.print("restore: {restore}, refusal: {refusal}")
+  refusal = time_to_refuse(document, run_size)
+  Console.print("{label_count} labels, {default}, runs of {run_size}: {refusal}, against {restore}")
   if refusal > restore * 4 + 200ms { panic("refusing is much slower than restoring") }
+}
+
+fn main() {
+  for label_count in [1, 200, 1_000, 10_000, span_count] {
+    for run_size in [word_count, word_count / 5, 600] { check(label_count, :apart, run_size) }
+
+    // Here a span only conflicts with those of its own label.
+    if label_count < span_count { check(label_count, :overlapping, word_count) }
+  }
 }
