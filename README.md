@@ -142,7 +142,7 @@ The call is all or nothing, and fails with the first `CorrectionError` that appl
 
 Otherwise it returns a `Corrected`, with the spans whose phrase has `changed`, the `removed` spans as they were, and the `dropped_links` in the order they were made. Spans, here and in errors, are in their old reading order.
 
-Afterward, lay out again and list the suggestions again. Save the corrected text along with the spans, since what was saved earlier has the earlier text's checksum, and is refused on this one. A call takes about as long as a restore, however many corrections it has, so put them all in one. That's about 60 ms for 5,000 of them, in 300,000 words with 100,000 spans (test/anonymize.stet).
+Afterward, lay out again and list the suggestions again. Save the corrected text along with the spans, since what was saved earlier has the earlier text's checksum, and is refused on this one. A call takes about as long as a restore, however many corrections it has, so put them all in one. That's about 60 ms for 5,000 of them, in 300,000 words with 100,000 spans (test/anonymize.stet). A refusal is as quick, even if wrong words put thousands of different labels on one passage (test/labels.stet). Only spans that share text and don't conflict are compared in pairs, which takes about a second for 10,000 of them on one word.
 
 ## Drawing
 `document.layout(lines, lane_height)` takes each line's height, and a box for each word or piece of a word, in whole units of your choice. It returns a row for each line, stacked from y = 0 with room for its lanes. A span keeps its lane as it wraps. If you place the lines yourself, just use `row.lanes`. Lay out again after each edit.
@@ -190,8 +190,9 @@ The laws about several calls are in proved.stet, and the other claims are beside
 
 ## What's only tested
 - Whether a conflicting mark is accepted after a trim or a merge, which part a trim keeps, which spans a merge absorbs, where a step lands if one word doesn't fit, which refusal an edit gets, and the order of spans and links. These are compared with a plain model, on random edits under random rules (tests/edits.tests). Steps are also compared with drags of the same end (tests/harms.tests).
+- That merging is no slower than removing (test/network.stet), and that the first example's loop leaves nothing to suggest (tests/readme.tests).
 - Which spans a refused rename names. That's compared with the same model. A rename's speed is compared with a restore's (test/codebook.stet).
-- Which error a refused correction gets, which correction or spans it names, and that errors and reports list each span or link once and in order. Random corrections are compared with a plain version that follows each byte, and a deletion and an insertion with the replacement that they stand for (tests/corrections.tests). Bad ones are tried by example. Their speed is compared with a restore's (test/anonymize.stet).
+- Which error a refused correction gets, which correction or spans it names, and that errors and reports list each span or link once and in order. Random corrections are compared with a plain version that follows each byte, and a deletion and an insertion with the replacement that they stand for (tests/corrections.tests). Bad ones are tried by example. Their speed is compared with a restore's (test/anonymize.stet and test/labels.stet).
 - That a bar reaches no further than its span's boxes, that their order doesn't matter, which lane it takes, which box has a handle if several hold the same end, and what `layout.pick` chooses. These are compared with a plain version, under random boxes (tests/lanes.tests).
 - That each lane is as high as you asked, and is where `lane_top` says (src/layout.tests).
 - That left-to-right text uses no more lanes than its deepest stack.

@@ -164,32 +164,16 @@ fn place_all(spans: [Span], rules: Rules) -> Marks fails Conflict {
     conflicts_are_mutual(rules, mark, other)
   }
 
-  var marks = Marks.new(), first_with = Map<Mark, SpanId>(), in_conflict = Set<SpanId>()
-  for at, span in spans {
-    invariant in_conflict.is_empty() == are_compatible(rules, spans[..at])
-    invariant if in_conflict.is_empty() { indexes_only(marks, spans[..at]) }
-    invariant every mark, _ in first_with {
-      any done in spans[..at] { done.mark() == mark }
-    }
-
-    mark = Mark { label: span.label, passage: span.passage }
-
-    // A copy has the same conflicts as the first, so it's kept out of the index. Otherwise very
-    // long words, which put many spans on one passage, would take quadratic time and memory.
-    if first_with.get(mark) is some(first) {
-      in_conflict.extend([first, span.id])
-      continue
-    }
-
-    in_the_way = marks.overlapping(mark.passage).filter(id => rules.conflict(mark, marks.by_id[id]))
-    if not in_the_way.is_empty() { in_conflict.extend(in_the_way + [span.id]) }
-
-    marks.put(span.id, mark)
-    first_with[mark] = span.id
+  in_conflict = marks_in_conflict(spans, rules)
+  if not in_conflict.is_empty() {
+    fail Conflict { ids: spans.filter(span => in_conflict.has(span.mark())).map(span => span.id) }
   }
 
-  if not in_conflict.is_empty() {
-    fail Conflict { ids: spans.map(span => span.id).filter(id => in_conflict.has(id)) }
+  var marks = Marks.new()
+  for at, span in spans {
+    invariant indexes_only(marks, spans[..at])
+
+    marks.put(span.id, span.mark())
   }
 
   marks

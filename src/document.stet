@@ -1,5 +1,6 @@
 // A text with its spans and links. Every change to them goes through this module.
 
+part conflicts
 part correcting
 part layout
 part links
@@ -28,7 +29,7 @@ import ./words { Direction, Drag, Words }
 // A mark that's in a document.
 pub data Span { id: SpanId, label: Text, passage: Passage }
 
-spec fn Span.mark(self) -> Mark { Mark { label: @label, passage: @passage } }
+fn Span.mark(self) -> Mark { Mark { label: @label, passage: @passage } }
 
 spec fn Span.is_well_formed(self) -> Bool { Int(@id) >= 1 and 0 <= @passage.start < @passage.end }
 
