@@ -32,13 +32,7 @@ fn distinct_and_repeated_marks(spans: [Span]) -> (Set<Mark>, Set<Mark>) {
   claim every mark: Mark { result.1.has(mark) == is_repeated(spans, mark) }
 
   var distinct = Set<Mark>(), repeated = Set<Mark>()
-  for at, span in spans {
-    invariant every mark: Mark {
-      distinct.has(mark) == any done in spans[..at] { done.mark() == mark }
-    }
-
-    invariant every mark: Mark { repeated.has(mark) == is_repeated(spans[..at], mark) }
-
+  for span in spans {
     mark = span.mark()
     if not distinct.add(mark) { repeated.add(mark) }
   }

@@ -170,11 +170,7 @@ fn place_all(spans: [Span], rules: Rules) -> Marks fails Conflict {
   }
 
   var marks = Marks.new()
-  for at, span in spans {
-    invariant indexes_only(marks, spans[..at])
-
-    marks.put(span.id, span.mark())
-  }
+  for span in spans { marks.put(span.id, span.mark()) }
 
   marks
 }

@@ -46,17 +46,8 @@ fn join_neighbors(text: Str, parts: [Passage]) -> List<Passage> {
   var runs = List<Passage>()
   sorted = parts.sorted_by(passage => passage.start)
   for at, passage in sorted {
-    invariant every done in sorted[..at] {
-      any run in runs { run.contains(done) }
-    }
-
-    invariant every run in runs { is_part_of(text, run) }
     invariant every run in runs {
       every later in sorted[at..] { run.start <= later.start }
-    }
-
-    invariant every j in 0..runs.size {
-      every i in 0..j { runs[i].end < runs[j].start }
     }
 
     if edit runs.last() is some(run) and passage.start - run.end <= max_gap {

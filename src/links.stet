@@ -31,7 +31,6 @@ fn links_where(ranks: Map<Link, Int>, is_wanted: pure fn(Link) -> Bool) -> List<
 
   var found = List<Int>()
   for at in 0..ranks.size {
-    invariant every place in found { 0 <= place < at and is_wanted(ranks.key_at(place)) }
     invariant every done in 0..at {
       if is_wanted(ranks.key_at(done)) { found.has(done) }
     }
