@@ -3,6 +3,7 @@
 // speed of the machine doesn't matter.
 
 import spans { Document, Drag, Link, Mark, Rules, SpanId, Words }
+import unix { Process }
 
 const span_count = 20_000
 
@@ -38,15 +39,21 @@ fn linked(shape: Shape) -> Document {
   document
 }
 
+// Other scripts run beside this one, and would disturb a time by the clock.
+fn processor_time() -> Duration {
+  :ok(user, system, _) = Process.resource_usage() else panic("the system reports its time")
+  Duration.from_ms((user + system) / 1_000)
+}
+
 fn time_to_remove(take document: Document) -> Duration {
-  start = Clock.monotonic()
+  start = processor_time()
   for at in reverse 0..span_count { document.remove(SpanId(at + 1)) }
-  Clock.monotonic() - start
+  processor_time() - start
 }
 
 fn time_to_merge_pairs(take document: Document, way: Way, links_left: Int) -> Duration {
   words = copy document.words.list
-  start = Clock.monotonic()
+  start = processor_time()
   for at in 0..span_count by 2 {
     _ = match way {
       :mark => document.mark("Term", Drag { from: words[at].start, to: words[at + 1].end }, :merge)
@@ -55,7 +62,7 @@ fn time_to_merge_pairs(take document: Document, way: Way, links_left: Int) -> Du
     }
   }
 
-  elapsed = Clock.monotonic() - start
+  elapsed = processor_time() - start
   if document.spans().size != span_count / 2 or document.links().size != links_left {
     panic("expected half the spans, and {links_left} links")
   }
