@@ -34,6 +34,7 @@ None.
 - Where a label nests in itself, a step that may merge can absorb a span around its own, and go on past that span's end, if there's no nearer place to stop.
 - A mark that trims to a copy of an existing span is refused, unless it may merge.
 - The rules don't limit links, except that a span can't be linked to itself. A link that's made twice is kept once.
+- A link that a merge moves keeps its place in the order. Two that become the same take the earlier one's place.
 - Links need no index. README.md gives the cost.
 - Of two stacked spans with the same length, a click picks the newer first.
 - A pointer goes to the nearest caret in its box, or to the right-hand one of two that are equally near.

@@ -184,7 +184,7 @@ These hold for every document, including a restored one. All but the last assume
 - **Handles.** A bar has `start_x` exactly when it `has_start`. That x is an edge of a box that's over the bar and holds the span's first character: the edge where reading begins. Every box that holds that character has a bar under it with the start. The same goes for the end, at the edge where reading stops.
 - **Suggestions.** A suggestion repeats its source's label and phrase, on whole words where the rules allow it, and holds that text as its `phrase`. They're listed in reading order. Listing them can't change a document, since those calls only read it. Accepting one adds exactly its mark, and succeeds exactly when `add` would and its passage still holds its phrase.
 - **Saving.** Under the same words and rules, what `save` gives is never refused, and restores to the same spans and links and no others. Any other `Saved` is refused if its checksum isn't the text's, or it has a bad id or a span or link that breaks a rule, and otherwise comes back whole. The proof stops at that value, and doesn't cover its JSON.
-- **Crashes and hangs.** Every call ends, and no index, lookup or sum in the package can fail. That leaves five calls of `panic`. Four are checks on the package's own work, and it's only tested that they're never reached. The fifth is in `lane_top`, for a lane so far down that its position doesn't fit in an Int. Your own code also panics if it passes a height that's out of range, such as 0.
+- **Crashes and hangs.** Every call ends, and no index, lookup or sum in the package can fail, apart from a count that would overflow after 2^63 calls of `link`. That leaves five calls of `panic`. Four are checks on the package's own work, and it's only tested that they're never reached. The fifth is in `lane_top`, for a lane so far down that its position doesn't fit in an Int. Your own code also panics if it passes a height that's out of range, such as 0.
 
 The laws about several calls are in proved.stet, and the other claims are beside their code.
 
