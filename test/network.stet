@@ -1,11 +1,12 @@
 // Checks that merging spans costs no more than removing them, in a document with many links,
-// however they're linked and whichever edit merges them. Times are compared with each other, so the
-// speed of the machine doesn't matter.
+// however they're linked and whichever edit merges them. A shared machine can halve its speed from
+// one second to the next, so the two jobs take short turns, and any such change slows both alike.
 
 import spans { Document, Drag, Link, Mark, Rules, SpanId, Words }
 import unix { Process }
 
 const span_count = 20_000
+const spans_per_turn = 100
 
 // Each span is linked to the one three words on, to the first, or to the one that it'll merge with.
 table Shape | links_left: Int {
@@ -40,44 +41,44 @@ fn linked(shape: Shape) -> Document {
 }
 
 // Other scripts run beside this one, and would disturb a time by the clock.
-fn processor_time() -> Duration {
+fn processor_micros() -> Int {
   :ok(user, system, _) = Process.resource_usage() else panic("the system reports its time")
-  Duration.from_ms((user + system) / 1_000)
+  user + system
 }
 
-fn time_to_remove(take document: Document) -> Duration {
-  start = processor_time()
-  for at in reverse 0..span_count { document.remove(SpanId(at + 1)) }
-  processor_time() - start
+// Joins the span on a word with the one on the next.
+fn merge_pair(edit document: Document, at: Int, way: Way) {
+  pair = document.words.list[at].joined(document.words.list[at + 1])
+  _ = match way {
+    :mark => document.mark("Term", Drag { from: pair.start, to: pair.end }, :merge)
+    :resize => document.resize(SpanId(at + 1), :end, pair.end, :merge)
+    :step => document.step(SpanId(at + 2), :start, :earlier, :merge)
+  }
 }
 
-fn time_to_merge_pairs(take document: Document, way: Way, links_left: Int) -> Duration {
-  words = copy document.words.list
-  start = processor_time()
-  for at in 0..span_count by 2 {
-    _ = match way {
-      :mark => document.mark("Term", Drag { from: words[at].start, to: words[at + 1].end }, :merge)
-      :resize => document.resize(SpanId(at + 1), :end, words[at + 1].end, :merge)
-      :step => document.step(SpanId(at + 2), :start, :earlier, :merge)
-    }
+fn check(shape: Shape, way: Way) {
+  var merged = linked(shape)
+  var emptied = copy merged
+  var merges = 0, removals = 0
+  for first in 0..span_count by spans_per_turn {
+    start = processor_micros()
+    for at in first..first + spans_per_turn by 2 { merge_pair(edit merged, at, way) }
+    halfway = processor_micros()
+    for at in first..first + spans_per_turn { emptied.remove(SpanId(span_count - at)) }
+    merges += halfway - start
+    removals += processor_micros() - halfway
   }
 
-  elapsed = processor_time() - start
-  if document.spans().size != span_count / 2 or document.links().size != links_left {
-    panic("expected half the spans, and {links_left} links")
+  if merged.spans().size != span_count / 2 or merged.links().size != shape.links_left {
+    panic("expected half the spans, and {shape.links_left} links")
   }
 
-  elapsed
+  Console.print("{shape}, by {way}: {merges / 1_000}ms, against {removals / 1_000}ms for removals")
+  if merges > removals { panic("merging is slower than removing") }
 }
 
 fn main() {
   for shape in Shape.all {
-    document = linked(shape)
-    removals = time_to_remove(document)
-    for way in Way.all {
-      merges = time_to_merge_pairs(copy document, way, shape.links_left)
-      Console.print("{shape}, by {way}: {merges}, against {removals} for removals")
-      if merges > removals + 200ms { panic("merging is slower than removing") }
-    }
+    for way in Way.all { check(shape, way) }
   }
 }
