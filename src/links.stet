@@ -24,6 +24,26 @@ pub fn Document.links_of(self, id: SpanId) -> List<Link> {
   links_where(@link_ranks, link => link.touches(id))
 }
 
+// Returns the links that start or end at any of several spans.
+fn links_of_any(ranks: Map<Link, Int>, spans: Set<SpanId>) -> List<Link> {
+  claim every link in result {
+    ranks.has(link) and (spans.has(link.from) or spans.has(link.to))
+  }
+
+  claim every link, _ in ranks {
+    result.has(link) or not (spans.has(link.from) or spans.has(link.to))
+  }
+
+  // Comparing ids is much quicker than a lookup, and usually rules out almost every link.
+  ids = spans.keys()
+  low = ids.min() else return []
+  high = ids.max() else return []
+  links_where(ranks, link => {
+    (low <= link.from <= high and spans.has(link.from))
+      or (low <= link.to <= high and spans.has(link.to))
+  })
+}
+
 // Returns the links that pass a test, in the order they were made.
 fn links_where(ranks: Map<Link, Int>, is_wanted: pure fn(Link) -> Bool) -> List<Link> {
   claim every link in result { ranks.has(link) and is_wanted(link) }

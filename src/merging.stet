@@ -72,7 +72,7 @@ fn redirect_links(edit links: Map<Link, Int>, spans: Set<SpanId>, survivor: Span
   }
 
   var dropped = List<Link>()
-  moving = links_where(links, link => spans.has(link.from) or spans.has(link.to))
+  moving = links_of_any(links, spans)
   ranks = moving.map(link => links[link])
   for at, link in moving {
     invariant every done in moving[..at] {
