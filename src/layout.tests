@@ -1,7 +1,6 @@
 import ./document { BadBox, Bar, Document, Height, Layout, Line, TextBox }
-import ./passage { Passage }
 import ./rules { Rules }
-import ./samples { put, sample, wrapped }
+import ./samples { put, sample, text_box, wrapped }
 import ./words { Drag }
 
 // Brackets show a span's own ends.
@@ -44,35 +43,32 @@ test "only the lines on screen have to be laid out" {
   expect picture(document.layout(wrapped(document, 2)[1..2], 5)) == ["Quote 0-30"]
 }
 
-fn box(start: Int, end: Int, left: Int) -> TextBox {
-  TextBox { passage: Passage { start, end }, left, right: left + 10 }
-}
-
 test "a word may be split between lines" {
   var document = sample("labeling")
   put(edit document, "Theme", "labeling")
-  lines = [box(0, 5, 0), box(5, 8, 0)].map(piece => Line { height: 20, boxes: [piece] })
+  pieces = [text_box(0, 5, 0, 10), text_box(5, 8, 0, 10)]
+  lines = pieces.map(piece => Line { height: 20, boxes: [piece] })
   expect picture(document.layout(lines, 5)) == ["[Theme 0-10", "Theme 0-10]"]
 }
 
 test "in text of mixed directions, a bar isn't drawn under words outside its span" {
   var document = sample("a B C")
   put(edit document, "Quote", "a B")
-  line = Line { height: 20, boxes: [box(0, 1, 0), box(2, 3, 40), box(4, 5, 20)] }
-  expect picture(document.layout([line], 5)) == ["[Quote 0-10 Quote 40-50]"]
+  boxes = [text_box(0, 1, 0, 10), text_box(2, 3, 40, 50), text_box(4, 5, 20, 30)]
+  expect picture(document.layout([Line { height: 20, boxes }], 5)) == ["[Quote 0-10 Quote 40-50]"]
 }
 
 test "a bar isn't cut short by a narrow box that lies over a wide one" {
   var document = sample("a b")
   put(edit document, "Quote", "a b")
-  line = Line { height: 20, boxes: [TextBox { ..box(0, 1, 0), right: 40 }, box(2, 3, 10)] }
+  line = Line { height: 20, boxes: [text_box(0, 1, 0, 40), text_box(2, 3, 10, 20)] }
   expect picture(document.layout([line], 5)) == ["[Quote 0-40]"]
 }
 
 test "a bar isn't broken by a box of no width that's just outside it" {
   var document = sample("a b c")
   put(edit document, "Quote", "b c")
-  var boxes = [TextBox { ..box(0, 1, 0), right: 0 }, box(2, 3, 0), box(4, 5, 20)].list()
+  var boxes = [text_box(0, 1, 0, 0), text_box(2, 3, 0, 10), text_box(4, 5, 20, 30)].list()
   if each(false, true) { boxes.reverse() }
   expect picture(document.layout([Line { height: 20, boxes }], 5)) == ["[Quote 0-30]"]
 }
@@ -81,8 +77,7 @@ test "boxes of no width in one place follow the direction of their text" {
   var document = sample("A B C")
   put(edit document, "Quote", "A B")
   boxes = [(0, 10), (2, 0), (4, 0)].map(((start, right)) => TextBox {
-    ..box(start, start + 1, 0),
-    right,
+    ..text_box(start, start + 1, 0, right),
     is_right_to_left: true,
   })
 
@@ -102,9 +97,9 @@ fn handles_in_mixed_text(phrase: Str) -> List<Text> {
   var document = sample("see שלום עולם")
   put(edit document, "Quote", phrase)
   boxes = [
-    TextBox { ..box(0, 3, 0), right: 24 },
-    TextBox { ..box(4, 12, 72), right: 104, is_right_to_left: true },
-    TextBox { ..box(13, 21, 32), right: 64, is_right_to_left: true },
+    text_box(0, 3, 0, 24),
+    TextBox { ..text_box(4, 12, 72, 104), is_right_to_left: true },
+    TextBox { ..text_box(13, 21, 32, 64), is_right_to_left: true },
   ]
 
   handles(document.layout([Line { height: 16, boxes }], 4))
@@ -122,7 +117,7 @@ test "in text of mixed directions, a handle may be in the middle of a bar, or on
 test "a word that's split between lines has a handle on each" {
   var document = sample("overnight")
   put(edit document, "Theme", "overnight")
-  pieces = [TextBox { ..box(0, 4, 0), right: 32 }, TextBox { ..box(4, 9, 0), right: 40 }]
+  pieces = [text_box(0, 4, 0, 32), text_box(4, 9, 0, 40)]
   expect handles(document.layout(pieces.map(piece => Line { height: 16, boxes: [piece] }), 4))
     == ["0-32 start 0 end none", "0-40 start none end 40"]
 }
@@ -132,7 +127,7 @@ test "of several boxes that hold an end, the leftmost has the handle" {
   put(edit document, "Theme", "a")
   is_right_to_left = each(false, true)
   lefts = each([0, 20], [20, 0])
-  boxes = lefts.map(left => TextBox { ..box(0, 1, left), is_right_to_left })
+  boxes = lefts.map(left => TextBox { ..text_box(0, 1, left, left + 10), is_right_to_left })
   expect handles(document.layout([Line { height: 16, boxes }], 4))
     == [if is_right_to_left { "0-30 start 10 end 0" } else { "0-30 start 0 end 10" }]
 }
@@ -140,22 +135,26 @@ test "of several boxes that hold an end, the leftmost has the handle" {
 test "a handle is at the edge of its box, even if that holds other words" {
   var document = sample("a b c")
   put(edit document, "Theme", "b")
-  expect handles(document.layout([Line { height: 16, boxes: [box(0, 5, 0)] }], 4))
+  expect handles(document.layout([Line { height: 16, boxes: [text_box(0, 5, 0, 10)] }], 4))
     == ["0-10 start 0 end 10"]
 }
 
 test "a box can't cut a character in two" {
-  lines =
-    [[box(0, 2, 0)], [each(box(0, 1, 0), box(1, 2, 0))]].map(boxes => Line { height: 20, boxes })
+  half = each(text_box(0, 1, 0, 10), text_box(1, 2, 0, 10))
+  lines = [text_box(0, 2, 0, 10), half].map(box => Line { height: 20, boxes: [box] })
   expect sample("é").layout(lines, 5) fails BadBox { line: 1, index: 0 }
 }
 
 test "a bad box is refused" {
-  bad = each(box(-1, 1, 0), box(2, 2, 0), box(2, 99, 0), TextBox { ..box(2, 3, 5), right: 4 })
-  expect sample().layout([Line { height: 20, boxes: [box(0, 1, 0), bad] }], 5) fails BadBox {
-    line: 0,
-    index: 1,
-  }
+  bad = each(
+    text_box(-1, 1, 0, 10),
+    text_box(2, 2, 0, 10),
+    text_box(2, 99, 0, 10),
+    text_box(2, 3, 5, 4),
+  )
+
+  line = Line { height: 20, boxes: [text_box(0, 1, 0, 10), bad] }
+  expect sample().layout([line], 5) fails BadBox { line: 0, index: 1 }
 }
 
 test "a line or a lane is from 1 to 2^32 - 1 units high" {

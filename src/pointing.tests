@@ -1,7 +1,7 @@
 import ./document { Document, Layout, Line, Point, TextBox }
 import ./passage { Passage }
 import ./rules { Rules }
-import ./samples { fix, put, sample, spaced, wrapped }
+import ./samples { fix, put, sample, spaced, text_box, wrapped }
 import ./words { Drag, Words }
 
 test "a drag between two points marks the words between them, across lines" {
@@ -66,19 +66,13 @@ test "a point goes to the nearest caret in its box, or the right one of two" {
 }
 
 test "a point goes to the box that it's in, or else to the nearest" {
-  boxes = [(0, 0), (2, 10), (4, 30)].map(((start, left)) => {
-    TextBox { passage: Passage { start, end: start + 1 }, left, right: left + 10 }
-  })
-
+  boxes = [text_box(0, 1, 0, 10), text_box(2, 3, 10, 20), text_box(4, 5, 30, 40)]
   layout = sample().layout([Line { height: 20, boxes }], 5)
   expect [9, 10, 24, 25].filter_map(x => layout.offset_at(Point { x, y: 0 })) == [1, 2, 3, 4]
 }
 
 test "a point in a gap goes to the nearer edge, whichever box is listed first" {
-  var boxes = [(0, 0), (2, 19)].map(((start, left)) => {
-    TextBox { passage: Passage { start, end: start + 1 }, left, right: left + 10 }
-  })
-
+  var boxes = [text_box(0, 1, 0, 10), text_box(2, 3, 19, 29)].list()
   if each(false, true) { boxes.reverse() }
   layout = sample().layout([Line { height: 20, boxes }], 5)
   expect [14, 15].filter_map(x => layout.offset_at(Point { x, y: 0 })) == [1, 2]
@@ -94,10 +88,6 @@ test "a point has an offset in a box of any size" (
   box = TextBox { passage, left: min(left, right), right: max(left, right), is_right_to_left }
   layout = sample("a bcd e").layout([Line { height: 1, boxes: [box] }], 1)
   expect layout.offset_at(Point { x, y: 0 }) is some(offset) and 2 <= offset <= 5
-}
-
-fn text_box(start: Int, end: Int, left: Int, right: Int) -> TextBox {
-  TextBox { passage: Passage { start, end }, left, right }
 }
 
 // Each box is one of the words.

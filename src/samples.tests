@@ -30,6 +30,10 @@ pub fn span(id: Int, label: Str, start: Int, end: Int) -> Span {
   Span { id: SpanId(id), label, passage: Passage { start, end } }
 }
 
+pub fn text_box(start: Int, end: Int, left: Int, right: Int) -> TextBox {
+  TextBox { passage: Passage { start, end }, left, right }
+}
+
 // The first place where the text has this phrase.
 pub fn passage_of(document: Document, phrase: Str) -> Passage {
   start = document.words.text.find_bytes(phrase) else panic("the phrase is in the text")

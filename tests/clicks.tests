@@ -2,6 +2,7 @@
 
 import random
 import spans { Document, Drag, Layout, Line, Passage, Point, Rules, TextBox, Words }
+import /src/samples { spaced }
 
 // Returns the passage that a click would mark.
 fn clicked(document: Document, layout: Layout, point: Point) -> Passage? {
@@ -160,7 +161,7 @@ test "a click anywhere agrees with a plain version, under boxes of any shape" (s
 test "a layout of scattered pieces of a long text gives their own words and offsets" (seed: u64) {
   var rng = random.new(seed)
   pieces = List.filled_by(400, _ => if rng.chance(0.1) { " " } else { alphabet[rng.below(4)] })
-  document = Document.new(Words.split_where(pieces.join(""), char => char == ' '), Rules.new())
+  document = Document.new(spaced(pieces.join("")), Rules.new())
   lines = List.filled_by(1 + rng.below(4), _ => {
     boxes = List.filled_by(rng.below(6), column => {
       at = rng.below(pieces.size)

@@ -2,9 +2,8 @@
 // package's reading of how to trim, merge and step. Each tries every edit on a crowded document.
 
 import random
-import spans {
-  Direction, Document, Drag, Mark, OnConflict, Passage, Relation, Rules, Side, Span, Words,
-}
+import spans { Direction, Document, Drag, Mark, OnConflict, Passage, Relation, Rules, Side, Span }
+import /src/samples { spaced }
 
 const labels: List<Text> = ["A", "B", "C"]
 
@@ -17,7 +16,7 @@ fn crowded_document(seed: u64) -> Document {
     }
   }
 
-  var document = Document.new(Words.split_where("a b c d e f g", char => char == ' '), rules)
+  var document = Document.new(spaced("a b c d e f g"), rules)
   words = copy document.words.list
   for _ in 0..rng.below(24) {
     first = rng.below(words.size)

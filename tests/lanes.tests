@@ -2,15 +2,14 @@
 // in any order, and compares the rows with those of a plain version that takes one span at a time.
 
 import random
-import spans {
-  Bar, Document, Drag, Layout, Line, Passage, Point, Rules, Span, SpanId, TextBox, Words,
-}
+import spans { Bar, Document, Drag, Layout, Line, Passage, Point, Rules, Span, SpanId, TextBox }
+import /src/samples { spaced }
 
 const text = "aa bb cc dd ee ff"
 const lane_height = 3
 
 fn random_document(edit rng: random.Rng) -> Document {
-  var document = Document.new(Words.split_where(text, char => char == ' '), Rules.new(:overlapping))
+  var document = Document.new(spaced(text), Rules.new(:overlapping))
   for label in 0..rng.below(7) {
     drag = Drag { from: rng.below(text.size), to: rng.below(text.size) }
 

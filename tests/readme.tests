@@ -1,7 +1,8 @@
 // Runs README.md's way to accept every suggestion, since callers copy it.
 
 import random
-import spans { Document, Mark, Passage, Relation, Rules, Span, SpanId, Words }
+import spans { Document, Mark, Passage, Relation, Rules, Span, SpanId }
+import /src/samples { spaced }
 
 const readme: [u8] = embed "../README.md"
 const this_file: [u8] = embed "readme.tests"
@@ -17,8 +18,6 @@ test "the loop that's tested here is the one in README.md" {
   body = this_file.cut_bytes("document: Document) \{\n").1?.cut_bytes("\n}\n").0
   expect body is some(lines) and readme.contains(lines)
 }
-
-fn spaced(text: Str) -> Words { Words.split_where(text, char => char == ' ') }
 
 test "the loop skips a suggestion that conflicts with an earlier one, and goes on" {
   words = spaced("Ada Lovelace met Bo and Ada and then Ada Lovelace left Bo")
