@@ -1,8 +1,6 @@
 import ./document { Link }
 import ./marks { SpanId }
-import ./samples { over, put, sample, span, summary }
-
-fn next(from: Int, to: Int) -> Link { Link { from: SpanId(from), kind: "next", to: SpanId(to) } }
+import ./samples { next, over, put, sample, span, summary }
 
 test "a mark joins the spans of its label that it overlaps, under the oldest id" {
   var document = sample()

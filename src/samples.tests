@@ -1,7 +1,7 @@
 // A small document, and ways to name its passages by their text.
 
 import ./alignment { Correction }
-import ./document { Document, Line, Span, TextBox }
+import ./document { Document, Line, Link, Span, TextBox }
 import ./marks { SpanId }
 import ./passage { Passage }
 import ./rules { Mark, Rules }
@@ -28,6 +28,10 @@ pub fn fix(start: Int, end: Int, replacement: Str) -> Correction {
 
 pub fn span(id: Int, label: Str, start: Int, end: Int) -> Span {
   Span { id: SpanId(id), label, passage: Passage { start, end } }
+}
+
+pub fn next(from: Int, to: Int) -> Link {
+  Link { from: SpanId(from), kind: "next", to: SpanId(to) }
 }
 
 pub fn text_box(start: Int, end: Int, left: Int, right: Int) -> TextBox {
