@@ -3,9 +3,10 @@
 
 import random
 import spans {
-  Corrected, Correction, CorrectionError, Document, Link, Mark, OnLost, Passage, Relation, Rules,
-  Span, SpanId, Words,
+  Corrected, Correction, CorrectionError, Document, Link, Mark, OnLost, Passage, Relation, Span,
+  SpanId, Words,
 }
+import ./random_rules { random_rules }
 
 const labels: List<Text> = ["A", "B", "C"]
 
@@ -33,17 +34,6 @@ fn some_words(edit rng: random.Rng, text: Str) -> Words {
   }
 
   Words.new(text, list)
-}
-
-fn some_rules(edit rng: random.Rng) -> Rules {
-  var rules = Rules.new()
-  for at, first in labels {
-    for second in labels[at..] {
-      rules.set(first, Relation.all.get(rng.below(8)) else :overlapping, second)
-    }
-  }
-
-  rules
 }
 
 fn add_spans_and_links(edit rng: random.Rng, edit document: Document) {
@@ -182,7 +172,8 @@ fn answer(
 
 fn some_document(edit rng: random.Rng) -> Document {
   text = some_text(edit rng, 24)
-  var document = Document.new(some_words(edit rng, text), some_rules(edit rng))
+  words = some_words(edit rng, text)
+  var document = Document.new(words, random_rules(edit rng, labels, [Relation.overlapping; 3]))
   add_spans_and_links(edit rng, edit document)
   document
 }

@@ -6,6 +6,7 @@ import spans {
   Span, SpanId, Words,
 }
 import ./model { Item, Model, Placed, word_count }
+import ./random_rules { random_relations, rules_from }
 
 const label_count = 3
 
@@ -20,17 +21,10 @@ fn may_merge(on_conflict: OnConflict) -> Bool { on_conflict is :merge | :merge_a
 fn may_trim(on_conflict: OnConflict) -> Bool { on_conflict is :trim | :merge_and_trim }
 
 fn start(edit rng: random.Rng) -> (Document, Model) {
-  var rules = Rules.new(), model = Model { relations: Map() }
-  for low in 0..label_count {
-    for high in low..label_count {
-      relation = Relation.all[rng.below(Relation.all.size)]
-      rules.set("{low}", relation, "{high}")
-      model.relations[(low, high)] = relation
-    }
-  }
-
+  relations = random_relations(edit rng, label_count)
+  rules = rules_from(List.filled_by(label_count, label => "{label}"), relations)
   words = Words.new("x".repeat(500), List.filled_by(word_count, word))
-  (Document.new(words, rules), model)
+  (Document.new(words, rules), Model { relations })
 }
 
 fn mark_both(edit rng: random.Rng, edit document: Document, edit model: Model) {

@@ -2,20 +2,16 @@
 // package's reading of how to trim, merge and step. Each tries every edit on a crowded document.
 
 import random
-import spans { Direction, Document, Drag, Mark, OnConflict, Passage, Relation, Rules, Side, Span }
+import spans { Direction, Document, Drag, Mark, OnConflict, Passage, Relation, Side, Span }
 import /src/samples { spaced }
+import ./random_rules { random_rules }
 
 const labels: List<Text> = ["A", "B", "C"]
 
 // Most labels may nest, since that's what lets spans pile up.
 fn crowded_document(seed: u64) -> Document {
-  var rng = random.new(seed), rules = Rules.new()
-  for at, first in labels {
-    for second in labels[at..] {
-      rules.set(first, Relation.all.get(rng.below(2 * Relation.all.size)) else :nested, second)
-    }
-  }
-
+  var rng = random.new(seed)
+  rules = random_rules(edit rng, labels, [Relation.nested; 5])
   var document = Document.new(spaced("a b c d e f g"), rules)
   words = copy document.words.list
   for _ in 0..rng.below(24) {

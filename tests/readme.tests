@@ -1,8 +1,9 @@
 // Runs README.md's way to accept every suggestion, since callers copy it.
 
 import random
-import spans { Document, Mark, Passage, Relation, Rules, Span, SpanId }
+import spans { Document, Mark, Passage, Rules, Span, SpanId }
 import /src/samples { spaced }
+import ./random_rules { random_rules }
 
 const readme: [u8] = embed "../README.md"
 const this_file: [u8] = embed "readme.tests"
@@ -38,12 +39,9 @@ test "the loop skips a suggestion that conflicts with an earlier one, and goes o
 
 // With only two words, most phrases repeat, and their suggestions overlap.
 test "the loop runs to its end on any document, and leaves nothing to suggest" (seed: u64) {
-  var rng = random.new(seed), rules = Rules.new()
-  labels = ["A", "B"]
-  for at, first in labels {
-    for second in labels[at..] { rules.set(first, Relation.all[rng.below(5)], second) }
-  }
-
+  var rng = random.new(seed)
+  labels: List<Text> = ["A", "B"]
+  rules = random_rules(edit rng, labels)
   words = spaced(List.filled_by(30, _ => ["a", "b"][rng.below(2)]).join(" "))
   var document = Document.new(words, rules)
   for _ in 0..rng.below(6) {
