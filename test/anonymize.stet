@@ -1,43 +1,20 @@
 // Checks that correcting a long text costs about a restore, however many corrections there are.
 // Times are compared with each other, so the speed of the machine doesn't matter.
 
-import spans { Correction, Document, Drag, Link, Mark, Passage, Rules, Words }
+import spans { Correction, Document, Passage, Words }
+import ./long_text {
+  inside_a_part, linked_terms, long_text, span_count, time_to_restore, word_count,
+}
 
-const word_count = 300_000
 const name_count = 5_000
 const words_per_name = word_count / name_count
 
 // The first few mentions of Ada are anonymized.
 fn interview(anonymized: Int) -> Words {
-  words = List.filled_by(word_count, at => {
+  long_text(at => {
     if at % words_per_name != 0 { return "w{at % 9_973}" }
     if at / words_per_name < anonymized { "Participant 1" } else { "Ada" }
   })
-
-  Words.split_where(words.join(" "), char => char == ' ')
-}
-
-// One span has the whole text, and every third word is a Term that's linked to it.
-fn coded(words: Words) -> Document {
-  var rules = Rules.new()
-  rules.set("Term", :inside, "Part")
-  var document = Document.new(words, rules)
-  whole = document.mark("Part", Drag { from: 0, to: words.text.size }).span.id
-  for at in 0..word_count by 3 {
-    term = document.add(Mark { label: "Term", passage: words.list[at] })
-    document.link(Link { from: term.id, kind: "in", to: whole })
-  }
-
-  document
-}
-
-fn time_to_restore(document: Document) -> Duration {
-  saved = document.save()
-  start = Clock.monotonic()
-  restored = Document.restore(document.words, document.rules, saved)
-  elapsed = Clock.monotonic() - start
-  if restored.spans() != saved.spans { panic("expected every span to come back") }
-  elapsed
 }
 
 fn time_to_anonymize(take document: Document, count: Int) -> Duration {
@@ -69,7 +46,7 @@ fn time_to_refuse(take document: Document) -> Duration {
   words = Words.new(text, [Passage { start: 0, end: text.size }])
   start = Clock.monotonic()
   _ = document.correct([], words) catch :conflict(ids) {
-    if ids.size != word_count / 3 { panic("expected every Term to be named") }
+    if ids.size != span_count { panic("expected every Term to be named") }
     return Clock.monotonic() - start
   }
 
@@ -77,7 +54,7 @@ fn time_to_refuse(take document: Document) -> Duration {
 }
 
 fn main() {
-  document = coded(interview(0))
+  document = linked_terms(interview(0), inside_a_part(["Term"]))
   restore = time_to_restore(document)
   one = time_to_anonymize(document, 1)
   all = time_to_anonymize(document, name_count)

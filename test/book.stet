@@ -3,13 +3,8 @@
 
 import json
 import random
-import spans { Document, Drag, Line, Link, Mark, Point, Rules, Saved, SpanId, TextBox, Words }
-
-const word_count = 300_000
-const words_per_line = 12
-
-// Every third word is a Term.
-const term_count = word_count / 3
+import spans { Document, Drag, Point, Saved, SpanId, Words }
+import ./long_text { inside_a_part, linked_terms, long_text, span_count, word_count, wrapped }
 
 fn timed<T, E>(job: Str, work: fn() -> T fails E) -> T fails E {
   start = Clock.monotonic()
@@ -24,39 +19,17 @@ fn confirm(fact: Str, holds: Bool) {
 
 fn book() -> Words {
   var rng = random.new(1)
-  text = List.filled_by(word_count, _ => "w{rng.below(1 + rng.below(20_000))}").join(" ")
-  Words.split_where(text, char => char == ' ')
-}
-
-fn lines(words: Words) -> List<Line> {
-  words.list.chunks(words_per_line).map(line => {
-    margin = line[0].start
-    boxes = line.map(passage => TextBox {
-      passage,
-      left: passage.start - margin,
-      right: passage.end - margin,
-    })
-
-    Line { height: 20, boxes }
-  })
+  long_text(_ => "w{rng.below(1 + rng.below(20_000))}")
 }
 
 fn main() {
-  var rules = Rules.new()
-  rules.set("Term", :inside, "Part")
+  rules = inside_a_part(["Term"])
   words = book()
   everything = Drag { from: 0, to: words.text.size }
-  var document = Document.new(words, rules)
-  part_id = document.mark("Part", everything).span.id
+  var document = timed("add and link {span_count} spans", () => linked_terms(words, rules))
+  part_id = SpanId(1)
 
-  timed("add and link {term_count} spans", () => {
-    for index in 0..word_count by 3 {
-      term = document.add(Mark { label: "Term", passage: words.list[index] })
-      document.link(Link { from: term.id, kind: "in", to: part_id })
-    }
-  })
-
-  layout = timed("lay out every line", () => document.layout(lines(words), 4))
+  layout = timed("lay out every line", () => document.layout(wrapped(words), 4))
   confirm("each line has two lanes", layout.rows.all(row => row.lanes.size == 2))
 
   clicked = timed("click on the far edge of every word", () => {
@@ -68,7 +41,7 @@ fn main() {
   confirm("each click gives its own word", clicked == words.list)
 
   suggestions = timed("suggest from every span", () => document.suggestions())
-  confirm("most other words repeat a Term", term_count < suggestions.size <= 2 * term_count)
+  confirm("most other words repeat a Term", span_count < suggestions.size <= 2 * span_count)
 
   restored = timed("save and restore as JSON", () => {
     Document.restore(words, rules, json.decode<Saved>(json.encode(document.save())))
@@ -76,7 +49,7 @@ fn main() {
 
   confirm("every span comes back", restored.spans() == document.spans())
   confirm("every link comes back", restored.links() == document.links())
-  confirm("every Term is still linked", restored.links_of(part_id).size == term_count)
+  confirm("every Term is still linked", restored.links_of(part_id).size == span_count)
 
   _ = timed("step a short span", () => document.step(SpanId(2), :end, :later))
   _ = timed("step a span over the whole text", () => document.step(part_id, :end, :earlier))
@@ -86,5 +59,5 @@ fn main() {
 
   most = Drag { from: 0, to: words.list[word_count - 3].end }
   merged = timed("merge every Term", () => document.mark("Term", most, :merge_and_trim))
-  confirm("they become one", merged.merged.size == term_count - 1 and document.links().size == 1)
+  confirm("they become one", merged.merged.size == span_count - 1 and document.links().size == 1)
 }

@@ -2,30 +2,8 @@
 // however long the wrong words. Times are compared with each other, so the speed of the machine
 // doesn't matter.
 
-import spans { DefaultRelation, Document, Mark, Rules, SpanId, Words }
-
-const word_count = 300_000
-const span_count = word_count / 3
-
-// Every third word has a span, and they take the labels in turn.
-fn coded(label_count: Int, rules: Rules) -> Document {
-  text = List.filled_by(word_count, at => "w{at}").join(" ")
-  var document = Document.new(Words.split_where(text, char => char == ' '), rules)
-  for at in 0..span_count {
-    _ = document.add(Mark { label: "Code{at % label_count}", passage: document.words.list[at * 3] })
-  }
-
-  document
-}
-
-fn time_to_restore(document: Document) -> Duration {
-  saved = document.save()
-  start = Clock.monotonic()
-  restored = Document.restore(document.words, document.rules, saved)
-  elapsed = Clock.monotonic() - start
-  if restored.spans() != saved.spans { panic("expected every span to come back") }
-  elapsed
-}
+import spans { DefaultRelation, Document, Rules, SpanId, Words }
+import ./long_text { coded, span_count, time_to_restore, word_count }
 
 // Each new word is a run of this many of the old ones.
 fn time_to_refuse(take document: Document, run_size: Int) -> Duration {
@@ -50,7 +28,7 @@ fn time_to_refuse(take document: Document, run_size: Int) -> Duration {
 }
 
 fn check(label_count: Int, default: DefaultRelation, run_size: Int) {
-  document = coded(label_count, Rules.new(default))
+  document = coded(Rules.new(default), nth => "Code{nth % label_count}")
   restore = time_to_restore(document)
   refusal = time_to_refuse(document, run_size)
   Console.print("{label_count} labels, {default}, runs of {run_size}: {refusal}, against {restore}")

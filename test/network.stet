@@ -2,10 +2,11 @@
 // however they're linked and whichever edit merges them. A shared machine can halve its speed from
 // one second to the next, so the two jobs take short turns, and any such change slows both alike.
 
-import spans { Document, Drag, Link, Mark, Rules, SpanId, Words }
+import spans { Document, Drag, Link, Rules, SpanId }
 import unix { Process }
+import ./long_text { label_word, numbered_words }
 
-const span_count = 20_000
+const term_count = 20_000
 const spans_per_turn = 100
 
 // Each span is linked to the one three words on, to the first, or to the one that it'll merge with.
@@ -19,15 +20,11 @@ type Way = mark | resize | step
 
 // Each of the first words is a Term.
 fn linked(shape: Shape) -> Document {
-  text = List.filled_by(300_000, at => "w{at}").join(" ")
-  var document = Document.new(Words.split_where(text, char => char == ' '), Rules.new())
-  for at in 0..span_count {
-    _ = document.add(Mark { label: "Term", passage: document.words.list[at] })
-  }
-
-  for at in 0..span_count {
+  var document = Document.new(numbered_words(), Rules.new())
+  for at in 0..term_count { label_word(edit document, "Term", at) }
+  for at in 0..term_count {
     to = match shape {
-      :ring => (at + 3) % span_count
+      :ring => (at + 3) % term_count
       :star => 0
       :pairs => at ^ 1
     }
@@ -60,16 +57,16 @@ fn check(shape: Shape, way: Way) {
   var merged = linked(shape)
   var emptied = copy merged
   var merges = 0, removals = 0
-  for first in 0..span_count by spans_per_turn {
+  for first in 0..term_count by spans_per_turn {
     start = processor_micros()
     for at in first..first + spans_per_turn by 2 { merge_pair(edit merged, at, way) }
     halfway = processor_micros()
-    for at in first..first + spans_per_turn { emptied.remove(SpanId(span_count - at)) }
+    for at in first..first + spans_per_turn { emptied.remove(SpanId(term_count - at)) }
     merges += halfway - start
     removals += processor_micros() - halfway
   }
 
-  if merged.spans().size != span_count / 2 or merged.links().size != shape.links_left {
+  if merged.spans().size != term_count / 2 or merged.links().size != shape.links_left {
     panic("expected half the spans, and {shape.links_left} links")
   }
 

@@ -2,32 +2,9 @@
 // all, however the book is cut up. Sizes are compared with each other, so the machine doesn't
 // matter.
 
-import spans { Document, Line, Mark, Point, Rules, TextBox, Words }
+import spans { Document, Line, Point, Rules, TextBox }
 import unix { Process }
-
-const word_count = 300_000
-const words_per_line = 12
-
-fn coded() -> Document {
-  text = List.filled_by(word_count, at => "w{at}").join(" ")
-  var document = Document.new(Words.split_where(text, char => char == ' '), Rules.new())
-  for at in 0..word_count by 3 {
-    _ = document.add(Mark { label: "Term", passage: document.words.list[at] })
-  }
-
-  document
-}
-
-fn wrapped(words: Words) -> List<Line> {
-  words.list.chunks(words_per_line).map(line => {
-    margin = line[0].start
-    boxes = line.map(passage => {
-      TextBox { passage, left: passage.start - margin, right: passage.end - margin }
-    })
-
-    Line { height: 20, boxes }
-  })
-}
+import ./long_text { coded, wrapped }
 
 fn peak_megabytes() -> Int {
   :ok(_, _, peak) = Process.resource_usage() else panic("the system reports its memory")
@@ -68,7 +45,7 @@ fn page(lines: [Line], number: Int, height: Int, extra: Extra) -> List<Line> {
 }
 
 fn main() {
-  document = coded()
+  document = coded(Rules.new(), _ => "Term")
   lines = wrapped(document.words)
   before = peak_megabytes()
   whole = peak_for(document, 1, _ => copy lines) - before
