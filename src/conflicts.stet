@@ -1,9 +1,38 @@
-// Finding all the conflicts among many spans at once. It doesn't use the index, which is slow where
-// very long words put many spans on one passage.
+// Checking a whole list of spans against the rules, for a correction or a rename, which may change
+// many spans at once. `Document.restore` meets the same `are_compatible` a span at a time.
 
 part of document
 
-// Returns the marks of the spans that conflict with another.
+type Conflict { ids: List<SpanId> }
+
+// Indexes the spans, or else names every one that conflicts with another, in the order given.
+fn place_all(spans: [Span], rules: Rules) -> Marks fails Conflict {
+  proved require every span in spans { 0 <= span.passage.start < span.passage.end }
+  proved require have_distinct_ids(spans)
+
+  claim succeeds == are_compatible(rules, spans)
+  claim if succeeds { indexes_only(result, spans) }
+  claim if succeeds {
+    every id, mark in result.by_id {
+      every other_id, other in result.by_id { id == other_id or not rules.conflict(mark, other) }
+    }
+  } by {
+    conflicts_are_mutual(rules, mark, other)
+  }
+
+  in_conflict = marks_in_conflict(spans, rules)
+  if not in_conflict.is_empty() {
+    fail Conflict { ids: spans.filter(span => in_conflict.has(span.mark())).map(span => span.id) }
+  }
+
+  var marks = Marks.new()
+  for span in spans { marks.put(span.id, span.mark()) }
+
+  marks
+}
+
+// Returns the marks of the spans that conflict with another. It doesn't use the index, which is
+// slow where very long words put many spans on one passage.
 fn marks_in_conflict(spans: [Span], rules: Rules) -> Set<Mark> {
   proved require every span in spans { span.passage.start < span.passage.end }
   proved require have_distinct_ids(spans)
@@ -81,6 +110,17 @@ fn clashes(rules: Rules, mark: Mark, others: [Mark]) -> Bool {
   others.any(other => other != mark and rules.conflict(mark, other))
 }
 
+// The spans could all be in one document.
+spec fn are_compatible(rules: Rules, spans: [Span]) -> Bool {
+  have_distinct_ids(spans) and every span in spans { not has_conflict(rules, spans, span) }
+}
+
+spec fn have_distinct_ids(spans: [Span]) -> Bool {
+  every j in 0..spans.size {
+    every i in 0..j { spans[i].id != spans[j].id }
+  }
+}
+
 spec fn has_conflict(rules: Rules, spans: [Span], span: Span) -> Bool {
   any other in spans {
     other.id != span.id and rules.conflict(span.mark(), other.mark())
@@ -90,5 +130,12 @@ spec fn has_conflict(rules: Rules, spans: [Span], span: Span) -> Bool {
 spec fn is_repeated(spans: [Span], mark: Mark) -> Bool {
   any a in spans {
     any b in spans { a.id != b.id and a.mark() == mark and b.mark() == mark }
+  }
+}
+
+// The index has these spans, and no others.
+spec fn indexes_only(marks: Marks, spans: [Span]) -> Bool {
+  (every span in spans { marks.by_id.get(span.id) == span.mark() }) and every id, _ in marks.by_id {
+    any span in spans { span.id == id }
   }
 }

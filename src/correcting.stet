@@ -67,7 +67,6 @@ pub fn Document.correct(
   (survivors, removed) = @moved_spans(alignment, words)
   if on_lost is :refuse and not removed.is_empty() { fail :lost(removed.map(span => span.id)) }
 
-  proof survivors_have_every_conflict(self, survivors, alignment, words)
   marks = place_all(survivors, @rules) catch conflict { fail :conflict(conflict.ids) }
   changed = survivors.filter(span => {
     @phrase(span.id) != words.text[span.passage.start..span.passage.end]
@@ -147,48 +146,8 @@ fn destination(passage: Passage, alignment: Alignment, words: Words) -> Passage?
   words.snap(Drag { from: carried.start, to: carried.end })
 }
 
-type Conflict { ids: List<SpanId> }
-
-// Indexes the spans, or else names every one that conflicts with another, in the order given.
-fn place_all(spans: [Span], rules: Rules) -> Marks fails Conflict {
-  proved require every span in spans { 0 <= span.passage.start < span.passage.end }
-  proved require have_distinct_ids(spans)
-
-  claim succeeds == are_compatible(rules, spans)
-  claim if succeeds { indexes_only(result, spans) }
-  claim if succeeds {
-    every id, mark in result.by_id {
-      every other_id, other in result.by_id { id == other_id or not rules.conflict(mark, other) }
-    }
-  } by {
-    conflicts_are_mutual(rules, mark, other)
-  }
-
-  in_conflict = marks_in_conflict(spans, rules)
-  if not in_conflict.is_empty() {
-    fail Conflict { ids: spans.filter(span => in_conflict.has(span.mark())).map(span => span.id) }
-  }
-
-  var marks = Marks.new()
-  for span in spans { marks.put(span.id, span.mark()) }
-
-  marks
-}
-
 fn Link.has_both_spans(self, marks: Marks) -> Bool {
   marks.by_id.has(@from) and marks.by_id.has(@to)
-}
-
-spec fn indexes_only(marks: Marks, spans: [Span]) -> Bool {
-  (every span in spans { marks.by_id.get(span.id) == span.mark() }) and every id, _ in marks.by_id {
-    any span in spans { span.id == id }
-  }
-}
-
-spec fn have_distinct_ids(spans: [Span]) -> Bool {
-  every j in 0..spans.size {
-    every i in 0..j { spans[i].id != spans[j].id }
-  }
 }
 
 spec fn Document.all_survive(self, alignment: Alignment, words: Words) -> Bool {
@@ -218,26 +177,6 @@ spec fn Document.are_survivors(self, spans: [Span], alignment: Alignment, words:
     and every id, mark in @marks.by_id {
       destination(mark.passage, alignment, words) is none or any span in spans { span.id == id }
     }
-}
-
-proof fn survivors_have_every_conflict(
-  document: Document,
-  survivors: [Span],
-  alignment: Alignment,
-  words: Words,
-) {
-  require document.are_survivors(survivors, alignment, words) and have_distinct_ids(survivors)
-
-  claim document.end_up_clear(alignment, words) == are_compatible(document.rules, survivors)
-
-  spec rules = document.rules
-  if are_compatible(rules, survivors) {
-    prove every a in survivors {
-      every b in survivors { a.id == b.id or not rules.conflict(a.mark(), b.mark()) }
-    } by {
-      conflicts_are_mutual(rules, a.mark(), b.mark())
-    }
-  }
 }
 
 // Each span keeps its id and label, or else is reported as it was. No span is new, and no other is

@@ -236,11 +236,7 @@ fn Document.existing(self, id: SpanId) -> read Mark fails Refusal {
 fn Document.span(self, id: SpanId) -> Span { @get(id) else panic("the id is in use") }
 
 spec fn Document.has_room_for(self, mark: Mark) -> Bool {
-  @words.is_whole_words(mark.passage) and @is_clear(mark) and @next_id < Int.max_value()
-}
-
-spec fn Document.is_clear(self, mark: Mark) -> Bool {
-  every _, other in @marks.by_id { not @rules.conflict(mark, other) }
+  @words.is_whole_words(mark.passage) and @fits(mark, none) and @next_id < Int.max_value()
 }
 
 // The mark conflicts with no span, apart from any that it would replace.

@@ -31,7 +31,10 @@ pub fn Document.rename_label(edit self, from: Str, to: Str) -> ignorable List<Sp
 
   // Renamed spans have to be judged against each other too, so they're all placed afresh.
   all = spans.map(span => span.renamed(from, to))
-  proof renamed_spans_have_every_conflict(self, all, from, to)
+  prove every span in all {
+    @marks.by_id.get(span.id) is some(mark) and span.mark() == renamed_mark(mark, from, to)
+  }
+
   @marks = place_all(all, @rules) catch conflict { fail :conflict(conflict.ids) }
   renamed
 }
@@ -48,26 +51,6 @@ spec fn Document.stay_clear_if_renamed(self, from: Str, to: Str) -> Bool {
     every other_id, other in @marks.by_id {
       id == other_id
         or not @rules.conflict(renamed_mark(mark, from, to), renamed_mark(other, from, to))
-    }
-  }
-}
-
-proof fn renamed_spans_have_every_conflict(document: Document, spans: [Span], from: Str, to: Str) {
-  require have_distinct_ids(spans)
-  require every span in spans {
-    document.marks.by_id.get(span.id) is some(mark) and span.mark() == renamed_mark(mark, from, to)
-  }
-
-  require every id, _ in document.marks.by_id {
-    any span in spans { span.id == id }
-  }
-
-  claim document.stay_clear_if_renamed(from, to) == are_compatible(document.rules, spans)
-
-  spec rules = document.rules
-  if are_compatible(rules, spans) {
-    prove every a in spans {
-      every b in spans { a.id == b.id or not rules.conflict(a.mark(), b.mark()) }
     }
   }
 }

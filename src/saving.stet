@@ -57,8 +57,10 @@ pub fn Document.restore(take words: Words, take rules: Rules, saved: Saved) -> D
     next_id: saved.next_id,
   }
 
+  // This doesn't use `place_all`, which needs sound ids and passages, and names both sides of every
+  // conflict. Saved spans may be damaged in any way, and the error names the first that's at fault.
   for at, span in saved.spans {
-    invariant document.has_only(saved.spans[..at])
+    invariant indexes_only(document.marks, saved.spans[..at])
     invariant are_compatible(old rules, saved.spans[..at])
     invariant identical(document.words, old words) and identical(document.rules, old rules)
     invariant document.next_id == saved.next_id and document.link_ranks.is_empty()
@@ -67,7 +69,7 @@ pub fn Document.restore(take words: Words, take rules: Rules, saved: Saved) -> D
   }
 
   for at, link in saved.links {
-    invariant document.has_only(saved.spans)
+    invariant indexes_only(document.marks, saved.spans)
     invariant identical(document.words, old words) and identical(document.rules, old rules)
     invariant document.next_id == saved.next_id
     invariant every other: Link { document.has_link(other) == saved.links[..at].has(other) }
@@ -83,7 +85,7 @@ fn Document.restore_span(edit self, span: Span) fails RestoreError {
     == (1 <= Int(span.id) < @next_id
       and (old self).get(span.id) is none
       and @words.is_whole_words(span.passage)
-      and (old self).is_clear(span.mark()))
+      and (old self).fits(span.mark(), none))
   claim identical(self, Document { ..old self, marks: @marks })
   claim if succeeds { adds_only(old self, self, span) }
 
@@ -103,15 +105,9 @@ fn Document.restore_span(edit self, span: Span) fails RestoreError {
 
 // The document has the saved spans and links and no others, and has used the same ids.
 spec fn Document.matches(self, saved: Saved) -> Bool {
-  @has_only(saved.spans)
+  indexes_only(@marks, saved.spans)
     and (every link: Link { @has_link(link) == saved.links.has(link) })
     and @next_id == saved.next_id
-}
-
-spec fn Document.has_only(self, spans: [Span]) -> Bool {
-  (every span in spans { @get(span.id) == span }) and every id, _ in @marks.by_id {
-    any span in spans { span.id == id }
-  }
 }
 
 // It was saved for this text, and would make a document that keeps every rule.
@@ -127,12 +123,4 @@ spec fn is_restorable(words: Words, rules: Rules, saved: Saved) -> Bool {
         and (any span in saved.spans { span.id == link.from })
         and (any span in saved.spans { span.id == link.to })
     }
-}
-
-spec fn are_compatible(rules: Rules, spans: [Span]) -> Bool {
-  every j in 0..spans.size {
-    every i in 0..j {
-      spans[i].id != spans[j].id and not rules.conflict(spans[j].mark(), spans[i].mark())
-    }
-  }
 }

@@ -139,7 +139,7 @@ spec fn Document.is_free_repeat(self, mark: Mark, id: SpanId) -> Bool {
   @words.is_whole_words(mark.passage)
     and mark.label == source.label
     and text[mark.passage.start..mark.passage.end] == text[source.passage.start..source.passage.end]
-    and @is_clear(mark)
+    and @fits(mark, none)
 }
 
 spec fn is_in_reading_order(suggestions: [Suggestion]) -> Bool {
