@@ -72,8 +72,7 @@ pub fn Document.correct(
     @phrase(span.id) != words.text[span.passage.start..span.passage.end]
   })
 
-  dropped_links = links_where(@link_ranks, link => not link.has_both_spans(marks))
-  @link_ranks.retain((link, _) => link.has_both_spans(marks))
+  dropped_links = @all_links.remove_matching(link => not link.has_both_spans(marks))
   @marks = marks
   @words = words
   Corrected { changed, removed, dropped_links }

@@ -3,7 +3,7 @@
 part conflicts
 part correcting
 part layout
-part links
+part linking
 part merging
 part picking
 part placing
@@ -21,6 +21,7 @@ import ./alignment {
   Alignment, Correction, CorrectionError, only_moves, produces, untouched_text_is_kept,
 }
 import ./excerpts { Excerpts }
+import ./links { Links }
 import ./marks { Marks, SpanId }
 import ./passage { Passage, Side, is_part_of }
 import ./rules { Mark, Rules, conflicts_are_mutual }
@@ -64,8 +65,7 @@ pub type Document {
   pub readonly words: Words,
   pub readonly rules: Rules,
   marks: Marks,
-  link_ranks: Map<Link, Int>,  // Links are listed by rank, so one can be moved and keep its place.
-  next_rank: Int = 0,
+  all_links: Links,
   next_id: Int,
 }
   claim every _, mark in @marks.by_id { @words.is_whole_words(mark.passage) }
@@ -73,7 +73,7 @@ pub type Document {
     every other_id, other in @marks.by_id { id == other_id or not @rules.conflict(mark, other) }
   }
   claim @next_id >= 1 and every id, _ in @marks.by_id { 1 <= Int(id) < @next_id }
-  claim every link, _ in @link_ranks {
+  claim every link, _ in @all_links.ranks {
     @marks.by_id.has(link.from) and @marks.by_id.has(link.to) and link.from != link.to
   }
   // These cover every edit, including any that's added later.
@@ -95,7 +95,7 @@ pub fn Document.new(take words: Words, take rules: Rules) -> Document {
   claim every link: Link { not result.has_link(link) }
   claim identical(result.words, old words) and identical(result.rules, old rules)
 
-  Document { words, rules, marks: Marks.new(), link_ranks: Map(), next_id: 1 }
+  Document { words, rules, marks: Marks.new(), all_links: Links.new(), next_id: 1 }
 }
 
 pub fn Document.get(self, id: SpanId) -> Span? {
@@ -150,7 +150,7 @@ pub fn Document.add(edit self, mark: Mark) -> Span fails Refusal {
   claim succeeds == (old self).has_room_for(mark)
   claim if fails { identical(self, old self) }
   claim if succeeds { adds_only(old self, self, result) and result.mark() == mark }
-  claim identical(@link_ranks, old @link_ranks)
+  claim identical(@all_links, old @all_links)
 
   if not @words.allows(mark.passage) { fail :off_boundary }
   id = SpanId(@next_id)
@@ -172,7 +172,7 @@ pub fn Document.relabel(edit self, id: SpanId, label: Str) fails Refusal {
       and keeps_other_spans(old self, self, id)
   }
 
-  claim identical(@link_ranks, old @link_ranks)
+  claim identical(@all_links, old @all_links)
 
   mark = Mark { label, passage: @existing(id).passage }
   @refuse_conflicts(mark, Set.of([id]))
@@ -195,8 +195,7 @@ pub fn Document.remove(edit self, id: SpanId) -> ignorable List<Link> fails Refu
   }
 
   _ = @existing(id)
-  dropped = @links_of(id)
-  @link_ranks.retain((link, _) => not link.touches(id))
+  dropped = @all_links.remove_matching(link => link.touches(id))
   @marks.remove(id)
   dropped
 }

@@ -1,36 +1,42 @@
-// Links between spans.
+// A document's links, and the order that they're listed in. `Link` itself is declared in
+// linking.stet, since moving a saved type to another module would make its users accept it again.
 
-part of document
+import ./document { Link }
+import ./marks { SpanId }
 
-// Says how one span relates to another, as in "said by" or "contradicts".
-pub data Link { from: SpanId, kind: Text, to: SpanId }
+// Each link gets a higher rank than those made before it, and they're always listed by rank. The
+// map's own order means nothing, so a link can be moved to another span and keep its place.
+internal type Links { pub readonly ranks: Map<Link, Int> = Map(), next_rank: Int = 0 }
 
-fn Link.touches(self, id: SpanId) -> Bool { @from == id or @to == id }
+internal fn Links.new() -> Links { Links {} }
 
-// Returns the links in the order they were made.
-pub fn Document.links(self) -> List<Link> {
-  claim every link: Link { result.has(link) == @has_link(link) }
-  claim every link in result { @get(link.from) is not none and @get(link.to) is not none }
+internal fn Links.has(self, link: Link) -> Bool { @ranks.has(link) }
 
-  links_where(@link_ranks, _ => true)
-}
+// Returns the links that pass a test, in the order they were made.
+internal fn Links.matching(self, is_wanted: pure fn(Link) -> Bool) -> List<Link> {
+  claim every link in result { @ranks.has(link) and is_wanted(link) }
+  claim every link, _ in @ranks { result.has(link) or not is_wanted(link) }
 
-// Returns the links that start or end at a span.
-pub fn Document.links_of(self, id: SpanId) -> List<Link> {
-  claim every link: Link {
-    result.has(link) == (@has_link(link) and (link.from == id or link.to == id))
+  var found = List<Int>()
+  for at in 0..@ranks.size {
+    invariant every done in 0..at {
+      if is_wanted(@ranks.key_at(done)) { found.has(done) }
+    }
+
+    if is_wanted(@ranks.key_at(at)) { found.push(at) }
   }
 
-  links_where(@link_ranks, link => link.touches(id))
+  found.sort_by_int(at => @ranks.value_at(at))
+  found.map(at => copy @ranks.key_at(at))
 }
 
 // Returns the links that start or end at any of several spans.
-fn links_of_any(ranks: Map<Link, Int>, spans: Set<SpanId>) -> List<Link> {
+fn Links.touching_any(self, spans: Set<SpanId>) -> List<Link> {
   claim every link in result {
-    ranks.has(link) and (spans.has(link.from) or spans.has(link.to))
+    @ranks.has(link) and (spans.has(link.from) or spans.has(link.to))
   }
 
-  claim every link, _ in ranks {
+  claim every link, _ in @ranks {
     result.has(link) or not (spans.has(link.from) or spans.has(link.to))
   }
 
@@ -38,55 +44,88 @@ fn links_of_any(ranks: Map<Link, Int>, spans: Set<SpanId>) -> List<Link> {
   ids = spans.keys()
   low = ids.min() else return []
   high = ids.max() else return []
-  links_where(ranks, link => {
+  @matching(link => {
     (low <= link.from <= high and spans.has(link.from))
       or (low <= link.to <= high and spans.has(link.to))
   })
 }
 
-// Returns the links that pass a test, in the order they were made.
-fn links_where(ranks: Map<Link, Int>, is_wanted: pure fn(Link) -> Bool) -> List<Link> {
-  claim every link in result { ranks.has(link) and is_wanted(link) }
-  claim every link, _ in ranks { result.has(link) or not is_wanted(link) }
-
-  var found = List<Int>()
-  for at in 0..ranks.size {
-    invariant every done in 0..at {
-      if is_wanted(ranks.key_at(done)) { found.has(done) }
-    }
-
-    if is_wanted(ranks.key_at(at)) { found.push(at) }
-  }
-
-  found.sort_by_int(at => ranks.value_at(at))
-  found.map(at => copy ranks.key_at(at))
-}
-
-pub fn Document.has_link(self, link: Link) -> Bool { @link_ranks.has(link) }
-
-// Adds a link, unless it's already there.
-pub fn Document.link(edit self, link: Link) fails Refusal {
-  claim succeeds
-    == (link.from != link.to and @get(link.from) is not none and @get(link.to) is not none)
-  claim if succeeds { @has_link(link) } else { identical(self, old self) }
-  claim keeps_all_but(old self, self, link)
-
-  _ = @existing(link.from)
-  _ = @existing(link.to)
-  if link.from == link.to { fail :self_link }
-  _ = @link_ranks.get_or_insert(link, @next_rank)
+// Puts a link last, unless it's already there.
+internal fn Links.add(edit self, link: Link) {
+  _ = @ranks.get_or_insert(link, @next_rank)
   @next_rank += 1
 }
 
-// Removes a link, if it's there.
-pub fn Document.unlink(edit self, link: Link) {
-  claim not @has_link(link) and keeps_all_but(old self, self, link)
+internal fn Links.remove(edit self, link: Link) { @ranks.retain((other, _) => other != link) }
 
-  @link_ranks.retain((other, _) => other != link)
+// Removes the links that pass a test, and returns them in the order they were made.
+internal fn Links.remove_matching(edit self, is_dropped: pure fn(Link) -> Bool) -> List<Link> {
+  claim every link: Link {
+    @has(link) == ((old self).has(link) and not is_dropped(link))
+  }
+
+  claim every link: Link {
+    result.has(link) == ((old self).has(link) and is_dropped(link))
+  }
+
+  dropped = @matching(is_dropped)
+  @ranks.retain((link, _) => not is_dropped(link))
+  dropped
 }
 
-spec fn keeps_all_but(before: Document, after: Document, changed: Link) -> Bool {
-  identical(after.marks, before.marks) and every link: Link {
-    link == changed or after.has_link(link) == before.has_link(link)
+// Moves the links of several spans to another, and returns those that would join it to itself.
+// Links that become the same are kept once, in the earlier one's place.
+internal fn Links.redirect(edit self, spans: Set<SpanId>, survivor: SpanId) -> List<Link> {
+  proved require not spans.has(survivor) and every link, _ in @ranks { link.from != link.to }
+
+  claim every link, _ in old @ranks {
+    moved = redirected(link, spans, survivor)
+    if moved.from == moved.to { result.has(link) } else { @ranks.has(moved) }
+  }
+
+  claim every link in result {
+    moved = redirected(link, spans, survivor)
+    (old @ranks).has(link) and moved.from == moved.to
+  }
+
+  claim every link, _ in @ranks {
+    link.from != link.to
+      and any before, _ in old @ranks { link == redirected(before, spans, survivor) }
+  }
+
+  var dropped = List<Link>()
+  moving = @touching_any(spans)
+  places = moving.map(link => @ranks[link])
+  for at, link in moving {
+    invariant every done in moving[..at] {
+      moved = redirected(done, spans, survivor)
+      if moved.from == moved.to { dropped.has(done) } else { @ranks.has(moved) }
+    }
+
+    invariant every other, _ in old @ranks { moving.has(other) or @ranks.has(other) }
+    invariant every other, _ in @ranks {
+      moving[at..].has(other)
+        or (other.from != other.to
+          and any before, _ in old @ranks { other == redirected(before, spans, survivor) })
+    }
+
+    @ranks.swap_remove(link)
+    moved = redirected(link, spans, survivor)
+    if moved.from == moved.to {
+      dropped.push(link)
+    } else {
+      edit kept = @ranks.get_or_insert(moved, places[at])
+      kept = min(kept, places[at])
+    }
+  }
+
+  dropped
+}
+
+fn redirected(link: Link, spans: Set<SpanId>, survivor: SpanId) -> Link {
+  Link {
+    from: if spans.has(link.from) { survivor } else { link.from },
+    kind: link.kind,
+    to: if spans.has(link.to) { survivor } else { link.to },
   }
 }

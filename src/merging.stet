@@ -51,63 +51,6 @@ fn Document.merged(self, request: Request, passage: Passage, before_trim: [SpanI
   }
 }
 
-// Moves the links of several spans to another, and returns those that would join it to itself.
-// Links that become the same are kept once, in the earlier one's place.
-fn redirect_links(edit links: Map<Link, Int>, spans: Set<SpanId>, survivor: SpanId) -> List<Link> {
-  proved require not spans.has(survivor) and every link, _ in links { link.from != link.to }
-
-  claim every link, _ in old links {
-    moved = redirected(link, spans, survivor)
-    if moved.from == moved.to { result.has(link) } else { links.has(moved) }
-  }
-
-  claim every link in result {
-    moved = redirected(link, spans, survivor)
-    (old links).has(link) and moved.from == moved.to
-  }
-
-  claim every link, _ in links {
-    link.from != link.to
-      and any before, _ in old links { link == redirected(before, spans, survivor) }
-  }
-
-  var dropped = List<Link>()
-  moving = links_of_any(links, spans)
-  ranks = moving.map(link => links[link])
-  for at, link in moving {
-    invariant every done in moving[..at] {
-      moved = redirected(done, spans, survivor)
-      if moved.from == moved.to { dropped.has(done) } else { links.has(moved) }
-    }
-
-    invariant every other, _ in old links { moving.has(other) or links.has(other) }
-    invariant every other, _ in links {
-      moving[at..].has(other)
-        or (other.from != other.to
-          and any before, _ in old links { other == redirected(before, spans, survivor) })
-    }
-
-    links.swap_remove(link)
-    moved = redirected(link, spans, survivor)
-    if moved.from == moved.to {
-      dropped.push(link)
-    } else {
-      edit kept = links.get_or_insert(moved, ranks[at])
-      kept = min(kept, ranks[at])
-    }
-  }
-
-  dropped
-}
-
-fn redirected(link: Link, spans: Set<SpanId>, survivor: SpanId) -> Link {
-  Link {
-    from: if spans.has(link.from) { survivor } else { link.from },
-    kind: link.kind,
-    to: if spans.has(link.to) { survivor } else { link.to },
-  }
-}
-
 // The plan's mark is on whole words, and everything that it absorbs has its label and lies within
 // it.
 spec fn Document.is_sound(self, plan: Plan) -> Bool {

@@ -119,9 +119,7 @@ fn Document.carry_out(edit self, plan: Plan, id: SpanId, wanted: Passage) -> Out
 
   merged = plan.absorbed.keys().filter(other => other != id)
   var dropped_links = List<Link>()
-  if not merged.is_empty() {
-    dropped_links = redirect_links(edit @link_ranks, Set.of(merged), id)
-  }
+  if not merged.is_empty() { dropped_links = @all_links.redirect(Set.of(merged), id) }
 
   prove every other: SpanId { replaced.has(other) == (other == id or merged.has(other)) }
   @marks.remove_all(merged)
@@ -173,12 +171,12 @@ spec fn loses_nothing(before: Document, after: Document, outcome: Outcome) -> Bo
 // Each link has moved with its spans, or is reported as dropped because they're now one. No other
 // link is there, and no other is reported.
 spec fn links_follow(before: Document, after: Document, outcome: Outcome) -> Bool {
-  (every link, _ in before.link_ranks {
+  (every link, _ in before.all_links.ranks {
     moved = outcome.moved(link)
     if moved.from == moved.to { outcome.dropped_links.has(link) } else { after.has_link(moved) }
   })
-    and (every link, _ in after.link_ranks {
-      any original, _ in before.link_ranks { link == outcome.moved(original) }
+    and (every link, _ in after.all_links.ranks {
+      any original, _ in before.all_links.ranks { link == outcome.moved(original) }
     })
     and every link in outcome.dropped_links {
       before.has_link(link) and outcome.moved(link).from == outcome.moved(link).to

@@ -18,7 +18,7 @@ pub fn Document.rename_label(edit self, from: Str, to: Str) -> ignorable List<Sp
 
   // Whatever comes of it, nothing is lost, and at most the old name has changed.
   claim changes_only_labels(old self, self, from)
-  claim identical(@link_ranks, old @link_ranks) and @next_id == old @next_id
+  claim identical(@all_links, old @all_links) and @next_id == old @next_id
 
   // It's never half done.
   claim identical(self, old self) or every _, mark in @marks.by_id { mark.label != from }

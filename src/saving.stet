@@ -53,7 +53,7 @@ pub fn Document.restore(take words: Words, take rules: Rules, saved: Saved) -> D
     words,
     rules,
     marks: Marks.new(),
-    link_ranks: Map(),
+    all_links: Links.new(),
     next_id: saved.next_id,
   }
 
@@ -63,7 +63,7 @@ pub fn Document.restore(take words: Words, take rules: Rules, saved: Saved) -> D
     invariant indexes_only(document.marks, saved.spans[..at])
     invariant are_compatible(old rules, saved.spans[..at])
     invariant identical(document.words, old words) and identical(document.rules, old rules)
-    invariant document.next_id == saved.next_id and document.link_ranks.is_empty()
+    invariant document.next_id == saved.next_id and document.all_links.ranks.is_empty()
 
     document.restore_span(span)
   }

@@ -46,7 +46,7 @@ pub fn Document.accept(edit self, suggestion: Suggestion) -> Span fails Refusal 
     adds_only(old self, self, result) and result.mark() == suggestion.mark
   }
 
-  claim identical(@link_ranks, old @link_ranks)
+  claim identical(@all_links, old @all_links)
 
   passage = suggestion.mark.passage
   if @words.text.slice(passage.start, passage.end) != suggestion.phrase.value {
