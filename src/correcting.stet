@@ -57,7 +57,7 @@ pub fn Document.correct(
     every moved: Passage {
       if only_moves(corrections, mark.passage, moved) and words.is_whole_words(moved) {
         destination(mark.passage, alignment, words) == moved
-          and words.text.bytes[moved.start..moved.end] == @bytes_of(mark.passage)
+          and words.text_of(moved) == @words.text_of(mark.passage)
       }
     }
   } by {
@@ -68,10 +68,7 @@ pub fn Document.correct(
   if on_lost is :refuse and not removed.is_empty() { fail :lost(removed.map(span => span.id)) }
 
   marks = place_all(survivors, @rules) catch conflict { fail :conflict(conflict.ids) }
-  changed = survivors.filter(span => {
-    @phrase(span.id) != words.text[span.passage.start..span.passage.end]
-  })
-
+  changed = survivors.filter(span => @phrase(span.id) != words.text_of(span.passage))
   dropped_links = @all_links.remove_matching(link => not link.has_both_spans(marks))
   @marks = marks
   @words = words

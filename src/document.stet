@@ -141,8 +141,7 @@ pub fn Document.overlapping(self, passage: Passage) -> List<Span> {
 
 // Returns the text that a span covers.
 pub fn Document.phrase(self, id: SpanId) -> Str? {
-  passage = try @marks.by_id.get(id)?.passage
-  @words.text[passage.start..passage.end]
+  @words.text_of(try @marks.by_id.get(id)?.passage)
 }
 
 // Adds exactly this mark, with no snapping.

@@ -29,7 +29,7 @@ pub fn Document.suggestions(self) -> List<Suggestion> {
   var sources = Map<(Text, Text), SpanId>()
   for id in @marks.all() {
     mark = @marks.by_id[id]
-    _ = sources.get_or_insert((mark.label, @words.text[mark.passage.start..mark.passage.end]), id)
+    _ = sources.get_or_insert((mark.label, @words.text_of(mark.passage)), id)
   }
 
   @suggest(sources.values())
@@ -63,9 +63,12 @@ fn Document.suggest(self, sources: [SpanId]) -> List<Suggestion> {
   claim every suggestion in result { @is_fair(suggestion) and sources.has(suggestion.source) }
   claim is_in_reading_order(result)
 
-  by_phrase = sources.sorted_by(id => @bytes_of(@marks.by_id[id].passage))
-  phrases = by_phrase.map(id => @bytes_of(@marks.by_id[id].passage))
-  texts = by_phrase.map(id => Frozen.of(copy @text_of(@marks.by_id[id].passage)))
+  sorted = sources
+    .map(id => (id, @words.text_of(@marks.by_id[id].passage)))
+    .sorted_by(((_, phrase)) => phrase.bytes)
+  by_phrase = sorted.map(((id, _)) => id)
+  phrases = sorted.map(((_, phrase)) => phrase.bytes)
+  texts = sorted.map(((_, phrase)) => Frozen.of(copy phrase))
   var found = List<Suggestion>()
   for word in @words.list {
     for at in find_prefixes(phrases, @words.text.bytes[word.start..]) {
@@ -101,25 +104,12 @@ fn Document.repeat_at(self, start: Int, source: SpanId) -> Mark? {
   claim if result is some(mark) { @is_free_repeat(mark, source) }
 
   original = @marks.by_id[source]
-  phrase = @bytes_of(original.passage)
-  passage = Passage { start, end: start + phrase.size }
-  if passage.end > @words.text.size or @bytes_of(passage) != phrase { return none }
+  passage = Passage { start, end: start + (original.passage.end - original.passage.start) }
   if not @words.allows(passage) { return none }
+  if @words.text_of(passage) != @words.text_of(original.passage) { return none }
 
   mark = Mark { label: original.label, passage }
   if @conflicts(mark, Set()).is_empty() { mark } else { none }
-}
-
-fn Document.bytes_of(self, passage: Passage) -> [u8] {
-  proved require 0 <= passage.start <= passage.end <= @words.text.size
-
-  @words.text.bytes[passage.start..passage.end]
-}
-
-fn Document.text_of(self, passage: Passage) -> Str {
-  proved require @words.is_whole_words(passage)
-
-  @words.text[passage.start..passage.end]
 }
 
 spec fn Document.is_fair(self, suggestion: Suggestion) -> Bool {

@@ -83,6 +83,14 @@ pub fn Words.allows(self, passage: Passage) -> Bool {
   passage.start < passage.end and @around(passage) == passage
 }
 
+internal fn Words.text_of(self, passage: Passage) -> Str {
+  require is_part_of(@text, passage)
+
+  claim result.bytes == @text.bytes[passage.start..passage.end]
+
+  @text[passage.start..passage.end]
+}
+
 // Returns the whole words that a drag touches, or none if it touches none. A drag of no length
 // takes the word that its caret is in or beside, and the later one if it's between two.
 pub fn Words.snap(self, drag: Drag) -> Passage? {
