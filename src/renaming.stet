@@ -9,7 +9,7 @@ pub fn Document.rename_label(edit self, from: Str, to: Str) -> ignorable List<Sp
   claim if fails { identical(self, old self) }
   claim if succeeds {
     every id: SpanId {
-      @get(id) == (old self).get(id).map(span => span.renamed(from, to))
+      @get(id)?.mark() == (old self).get(id).map(span => renamed_mark(span.mark(), from, to))
     }
   }
 
@@ -25,25 +25,35 @@ pub fn Document.rename_label(edit self, from: Str, to: Str) -> ignorable List<Sp
 
   if from == to { return [] }
 
-  spans = @spans()
-  renamed = spans.filter(span => span.label == from).map(span => Span { ..span, label: to })
+  var spans = @spans(), renamed = List<Span>()
+  spec before = spans
+  for at, edit span in spans {
+    invariant spans.size == before.size and every k, original in before {
+      spans[k]
+        == if k < at and original.label == from { Span { ..original, label: to } } else { original }
+    }
+
+    invariant every other in renamed {
+      any k in 0..at { before[k].label == from and other == spans[k] }
+    }
+
+    invariant every k in 0..at { before[k].label != from or renamed.has(spans[k]) }
+    invariant have_distinct_ids(renamed) and are_in_reading_order(renamed)
+
+    if span.label != from { continue }
+    span.label = to
+    renamed.push(span)
+  }
+
   if renamed.is_empty() { return [] }
 
-  // Renamed spans have to be judged against each other too, so they're all placed afresh.
-  all = spans.map(span => span.renamed(from, to))
-  prove every span in all {
+  prove every span in spans {
     @marks.by_id.get(span.id) is some(mark) and span.mark() == renamed_mark(mark, from, to)
   }
 
-  @marks = place_all(all, @rules) catch conflict { fail :conflict(conflict.ids) }
+  // Renamed spans have to be judged against each other too, so they're all placed afresh.
+  @marks = place_all(spans, @rules) catch conflict { fail :conflict(conflict.ids) }
   renamed
-}
-
-fn Span.renamed(self, from: Str, to: Str) -> Span {
-  claim result.id == @id and result.passage == @passage
-  claim if @label == from { result.label == to } else { result == self }
-
-  Span { ..self, label: if @label == from { to } else { @label } }
 }
 
 spec fn Document.stay_clear_if_renamed(self, from: Str, to: Str) -> Bool {

@@ -92,7 +92,7 @@ fn Document.restore_span(edit self, span: Span) fails RestoreError {
   if not 1 <= Int(span.id) < @next_id or @marks.by_id.has(span.id) { fail :bad_id(span.id) }
   if not @words.allows(span.passage) { fail :bad_span(span.id, :off_boundary) }
 
-  mark = Mark { label: span.label, passage: span.passage }
+  mark = span.mark()
   @refuse_conflicts(mark, Set()) catch refusal { fail :bad_span(span.id, refusal) }
 
   // This makes the proof quicker and steadier.
