@@ -64,7 +64,7 @@ pub fn Document.correct(
     untouched_text_is_kept(alignment, @words.text, corrections, words.text, mark.passage, moved)
   }
 
-  (survivors, removed) = @moved_spans(alignment, words)
+  (survivors, removed) = @survivors_and_lost(alignment, words)
   if on_lost is :refuse and not removed.is_empty() { fail :lost(removed.map(span => span.id)) }
 
   marks = place_all(survivors, @rules) catch conflict { fail :conflict(conflict.ids) }
@@ -76,7 +76,11 @@ pub fn Document.correct(
 }
 
 // Returns the spans that survive, on their new words, and then those that are lost, as they are.
-fn Document.moved_spans(self, alignment: Alignment, words: Words) -> (List<Span>, List<Span>) {
+fn Document.survivors_and_lost(
+  self,
+  alignment: Alignment,
+  words: Words,
+) -> (List<Span>, List<Span>) {
   claim every gone in result.1 {
     @get(gone.id) == gone and destination(gone.passage, alignment, words) is none
   }

@@ -23,7 +23,7 @@ import ./alignment {
 import ./excerpts { Excerpts }
 import ./links { Links }
 import ./marks { Marks, SpanId }
-import ./passage { Passage, Side, is_part_of }
+import ./passage { Passage, Side, are_in_reading_order, is_part_of }
 import ./rules { Mark, Rules, conflicts_are_mutual }
 import ./words { Direction, Drag, Words }
 
@@ -114,15 +114,9 @@ pub fn Document.spans(self) -> List<Span> {
     every i in 0..j { result[i].id != result[j].id }
   }
 
-  claim are_in_reading_order(result)
+  claim are_in_reading_order(result.map(span => span.passage))
 
   @marks.all().map(id => @span(id))
-}
-
-spec fn are_in_reading_order(spans: [Span]) -> Bool {
-  every j in 0..spans.size {
-    every i in 0..j { not spans[j].passage.precedes(spans[i].passage) }
-  }
 }
 
 // Returns the spans that share text with a passage, in reading order.

@@ -276,8 +276,8 @@ spec fn Document.is_underlined(self, box: TextBox, bars: [Bar]) -> Bool {
 spec fn Bar.underlines(self, id: SpanId, box: TextBox) -> Bool {
   @span.id == id
     and @is_under(box)
-    and (if covers(box.passage, @span.passage.start) { @has_start })
-    and (if covers(box.passage, @span.passage.end - 1) { @has_end })
+    and (if box.passage.covers(@span.passage.start) { @has_start })
+    and (if box.passage.covers(@span.passage.end - 1) { @has_end })
 }
 
 spec fn Bar.is_under(self, box: TextBox) -> Bool { @left <= box.left and box.right <= @right }
@@ -289,14 +289,14 @@ spec fn Bar.has_true_handles(self, boxes: [TextBox]) -> Bool {
     and (if @start_x is some(x) {
       any box in boxes {
         @is_under(box)
-          and covers(box.passage, @span.passage.start)
+          and box.passage.covers(@span.passage.start)
           and x == (if box.is_right_to_left { box.right } else { box.left })
       }
     })
     and if @end_x is some(x) {
       any box in boxes {
         @is_under(box)
-          and covers(box.passage, @span.passage.end - 1)
+          and box.passage.covers(@span.passage.end - 1)
           and x == (if box.is_right_to_left { box.left } else { box.right })
       }
     }

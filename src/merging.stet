@@ -64,7 +64,7 @@ spec fn Document.is_sound(self, plan: Plan) -> Bool {
 // Any text that the mark has outside the wanted passage already has its label.
 spec fn Document.labels_nothing_beyond(self, wanted: Passage, mark: Mark) -> Bool {
   every at in mark.passage.start..mark.passage.end {
-    covers(wanted, at)
-      or any _, other in @marks.by_id { other.label == mark.label and covers(other.passage, at) }
+    wanted.covers(at)
+      or any _, other in @marks.by_id { other.label == mark.label and other.passage.covers(at) }
   }
 }

@@ -31,9 +31,18 @@ pub fn Passage.contains(self, other: Passage) -> Bool {
   @start <= other.start and other.end <= @end
 }
 
+// Whether the byte at an offset is in the passage.
+internal spec fn Passage.covers(self, offset: Int) -> Bool { @start <= offset < @end }
+
 // Whether this comes first in reading order, as the longer does of two that start together.
 pub spec fn Passage.precedes(self, other: Passage) -> Bool {
   @start < other.start or (@start == other.start and @end > other.end)
+}
+
+internal spec fn are_in_reading_order(passages: [Passage]) -> Bool {
+  every j in 0..passages.size {
+    every i in 0..j { not passages[j].precedes(passages[i]) }
+  }
 }
 
 // Returns the shortest passage that contains both.

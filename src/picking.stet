@@ -8,10 +8,10 @@ pub data Point { x: Int, y: Int }
 // Chooses among the spans that cover the byte at an offset. The shortest comes first. Pass the span
 // that's selected, and each click moves on to the next longer one, and then starts over.
 pub fn Document.pick(self, offset: Int, selected: SpanId? = none) -> SpanId? {
-  claim (result is none) == every _, mark in @marks.by_id { not covers(mark.passage, offset) }
+  claim (result is none) == every _, mark in @marks.by_id { not mark.passage.covers(offset) }
   claim if result is some(id) {
-    @get(id) is some(picked) and covers(picked.passage, offset) and every other_id: SpanId {
-      if @get(other_id) is some(other) and covers(other.passage, offset) {
+    @get(id) is some(picked) and picked.passage.covers(offset) and every other_id: SpanId {
+      if @get(other_id) is some(other) and other.passage.covers(offset) {
         comes_no_later(picked, other, @selected_at(offset, selected))
       }
     }
@@ -66,11 +66,9 @@ fn next_in_stack(spans: [Span], selected: SpanId?) -> SpanId? {
   stack[(at + 1) % stack.size].id
 }
 
-spec fn covers(passage: Passage, offset: Int) -> Bool { passage.start <= offset < passage.end }
-
 spec fn Document.selected_at(self, offset: Int, selected: SpanId?) -> Span? {
   span = try @get(try selected)
-  if covers(span.passage, offset) { span } else { none }
+  if span.passage.covers(offset) { span } else { none }
 }
 
 spec fn is_above(a: Span, b: Span) -> Bool {

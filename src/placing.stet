@@ -172,18 +172,19 @@ spec fn loses_nothing(before: Document, after: Document, outcome: Outcome) -> Bo
 // link is there, and no other is reported.
 spec fn links_follow(before: Document, after: Document, outcome: Outcome) -> Bool {
   (every link, _ in before.all_links.ranks {
-    moved = outcome.moved(link)
+    moved = outcome.relinked(link)
     if moved.from == moved.to { outcome.dropped_links.has(link) } else { after.has_link(moved) }
   })
     and (every link, _ in after.all_links.ranks {
-      any original, _ in before.all_links.ranks { link == outcome.moved(original) }
+      any original, _ in before.all_links.ranks { link == outcome.relinked(original) }
     })
     and every link in outcome.dropped_links {
-      before.has_link(link) and outcome.moved(link).from == outcome.moved(link).to
+      before.has_link(link) and outcome.relinked(link).from == outcome.relinked(link).to
     }
 }
 
-spec fn Outcome.moved(self, link: Link) -> Link {
+// What a link becomes, once the merged spans are part of the outcome's span.
+spec fn Outcome.relinked(self, link: Link) -> Link {
   from = if @merged.has(link.from) { @span.id } else { link.from }
   to = if @merged.has(link.to) { @span.id } else { link.to }
   Link { from, kind: link.kind, to }

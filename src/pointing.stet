@@ -31,7 +31,7 @@ fn TextBox.byte_at(self, x: Int) -> Int {
   proved require @left <= x < @right and 0 <= @passage.start < @passage.end
 
   claim @passage.start <= result < @passage.end
-  claim every passage: Passage { @draws(passage, x) == covers(passage, result) }
+  claim every passage: Passage { @draws(passage, x) == passage.covers(result) }
 
   from_left = Int((i128(x) - @left) * (@passage.end - @passage.start) / (i128(@right) - @left))
   if @is_right_to_left { @passage.end - 1 - from_left } else { @passage.start + from_left }

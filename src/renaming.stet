@@ -14,7 +14,9 @@ pub fn Document.rename_label(edit self, from: Str, to: Str) -> ignorable List<Sp
   }
 
   claim if succeeds { reports_changed_spans(old self, self, result) }
-  claim if succeeds { have_distinct_ids(result) and are_in_reading_order(result) }
+  claim if succeeds {
+    have_distinct_ids(result) and are_in_reading_order(result.map(span => span.passage))
+  }
 
   // Whatever comes of it, nothing is lost, and at most the old name has changed.
   claim changes_only_labels(old self, self, from)
@@ -38,7 +40,8 @@ pub fn Document.rename_label(edit self, from: Str, to: Str) -> ignorable List<Sp
     }
 
     invariant every k in 0..at { before[k].label != from or renamed.has(spans[k]) }
-    invariant have_distinct_ids(renamed) and are_in_reading_order(renamed)
+    invariant have_distinct_ids(renamed)
+      and are_in_reading_order(renamed.map(other => other.passage))
 
     if span.label != from { continue }
     span.label = to

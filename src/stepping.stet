@@ -26,13 +26,13 @@ pub fn Document.step(
 
   claim if succeeds { not result.was_trimmed }
   claim if (old self).get(id) is some(before)
-      and (old self).moved(before.passage, side, direction) is some(next)
+      and (old self).moved_by_a_word(before.passage, side, direction) is some(next)
       and (old self).can_move(id, next) {
     succeeds and result.span.passage == next and result.merged.is_empty()
   }
 
   current = @existing(id).passage
-  one_word = @moved(current, side, direction) else {
+  one_word = @moved_by_a_word(current, side, direction) else {
     fail if grows(side, direction) { Refusal.edge_of_text } else { Refusal.no_words }
   }
 
@@ -57,7 +57,7 @@ table grows(side: Side, direction: Direction) -> Bool {
 }
 
 // Moves one side by a word, unless that would leave the text or leave no words.
-fn Document.moved(self, passage: Passage, side: Side, direction: Direction) -> Passage? {
+fn Document.moved_by_a_word(self, passage: Passage, side: Side, direction: Direction) -> Passage? {
   proved require @words.is_whole_words(passage)
 
   claim if result is some(next) {
@@ -103,7 +103,7 @@ fn Document.nearest_fit(
 
     invariant not direction.leads(previous.at(side), current.at(side))
 
-    candidate = try @moved(previous, side, direction)
+    candidate = try @moved_by_a_word(previous, side, direction)
     mark = Mark { label: request.mark.label, passage: candidate }
 
     // Only a span that reaches the moving end can be in the way.

@@ -10,7 +10,7 @@ pub data Suggestion { mark: Mark, source: SpanId, phrase: Frozen<Text> }
 // Returns the suggestions that come from one span, in reading order.
 pub fn Document.suggestions_from(self, id: SpanId) -> List<Suggestion> fails Refusal {
   claim if succeeds {
-    is_in_reading_order(result)
+    are_in_reading_order(result.map(suggestion => suggestion.mark.passage))
       and every suggestion in result { @is_fair(suggestion) and suggestion.source == id }
   }
 
@@ -24,7 +24,7 @@ pub fn Document.suggestions_from(self, id: SpanId) -> List<Suggestion> fails Ref
 // same mark, its source is the first of them.
 pub fn Document.suggestions(self) -> List<Suggestion> {
   claim every suggestion in result { @is_fair(suggestion) }
-  claim is_in_reading_order(result)
+  claim are_in_reading_order(result.map(suggestion => suggestion.mark.passage))
 
   var sources = Map<(Text, Text), SpanId>()
   for id in @marks.all() {
@@ -61,7 +61,7 @@ fn Document.suggest(self, sources: [SpanId]) -> List<Suggestion> {
   proved require every id in sources { @marks.by_id.has(id) }
 
   claim every suggestion in result { @is_fair(suggestion) and sources.has(suggestion.source) }
-  claim is_in_reading_order(result)
+  claim are_in_reading_order(result.map(suggestion => suggestion.mark.passage))
 
   sorted = sources
     .map(id => (id, @words.text_of(@marks.by_id[id].passage)))
@@ -130,12 +130,4 @@ spec fn Document.is_free_repeat(self, mark: Mark, id: SpanId) -> Bool {
     and mark.label == source.label
     and text[mark.passage.start..mark.passage.end] == text[source.passage.start..source.passage.end]
     and @fits(mark, none)
-}
-
-spec fn is_in_reading_order(suggestions: [Suggestion]) -> Bool {
-  every j in 0..suggestions.size {
-    every i in 0..j {
-      not suggestions[j].mark.passage.precedes(suggestions[i].mark.passage)
-    }
-  }
 }
