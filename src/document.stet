@@ -20,7 +20,7 @@ import json { Json }
 import ./alignment {
   Alignment, Correction, CorrectionError, only_moves, produces, untouched_text_is_kept,
 }
-import ./excerpts { Excerpts }
+import ./excerpts { Excerpt, Excerpts }
 import ./links { Links }
 import ./marks { Marks, SpanId }
 import ./passage { Passage, Side, are_in_reading_order, is_part_of }

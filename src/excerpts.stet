@@ -75,6 +75,13 @@ internal fn Excerpt.word_at(self, offset: Int) -> Passage? {
   if word.start <= offset { word } else { none }
 }
 
+// Whether an offset is in the excerpt or at an end of it, and isn't inside a character.
+internal fn Excerpt.is_boundary(self, offset: Int) -> Bool {
+  proved require 0 <= @passage.start <= offset
+
+  @text.is_boundary(offset - @passage.start)
+}
+
 internal spec fn Excerpts.has(self, passage: Passage) -> Bool {
   is_part_of(@source.text, passage) and any excerpt in @list { excerpt.passage.contains(passage) }
 }

@@ -9,7 +9,11 @@ pub data TextBox { passage: Passage, left: Int, right: Int, is_right_to_left: Bo
 // From left to right. Boxes in the same place follow their text, so that the order in which they
 // were listed never matters.
 fn TextBox.screen_order(self) -> (Int, Int, Int, Int) {
-  (@left, @right, if @is_right_to_left { ~@passage.start } else { @passage.start }, @passage.end)
+  // `~start` is `-1 - start`, which does two jobs. It reverses the order, so that of right-to-left
+  // boxes the later text is further left. And it's below every offset, even for a start of 0, so
+  // those boxes come before any left-to-right ones in the same place.
+  text_order = if @is_right_to_left { ~@passage.start } else { @passage.start }
+  (@left, @right, text_order, @passage.end)
 }
 
 // The edge where reading the box begins, or where it stops.

@@ -43,10 +43,7 @@ fn TextBox.byte_at(self, x: Int) -> Int {
 pub fn Layout.offset_at(self, point: Point) -> Int? {
   if @row_at(point.y) is some(row)
       and row.line.boxes.min_by(box => (box.distance(point.x), box.screen_order())) is some(box) {
-    excerpt = @shown.around(box.passage)
-    base = excerpt.passage.start
-    passage = Passage { start: box.passage.start - base, end: box.passage.end - base }
-    return base + TextBox { ..box, passage }.offset_at(excerpt.text, point.x)
+    return box.offset_at(@shown.around(box.passage), point.x)
   }
 
   if @rows.last_where(row => row.top <= point.y and not row.line.boxes.is_empty()) is some(above) {
@@ -59,11 +56,12 @@ pub fn Layout.offset_at(self, point: Point) -> Int? {
 
 fn TextBox.distance(self, x: Int) -> i128 { max(max(i128(@left) - x, i128(x) - @right + 1), 0) }
 
-fn TextBox.offset_at(self, text: Str, x: Int) -> Int {
-  proved require is_part_of(text, @passage)
+fn TextBox.offset_at(self, excerpt: Excerpt, x: Int) -> Int {
+  proved require 0 <= excerpt.passage.start <= @passage.start < @passage.end
+  proved require excerpt.is_boundary(@passage.start) and excerpt.is_boundary(@passage.end)
 
   claim terminates
-  claim @passage.start <= result <= @passage.end and text.is_boundary(result)
+  claim @passage.start <= result <= @passage.end and excerpt.is_boundary(result)
 
   (left_side, right_side) = if @is_right_to_left {
     (@passage.end, @passage.start)
@@ -80,8 +78,8 @@ fn TextBox.offset_at(self, text: Str, x: Int) -> Int {
   scaled_x = (i128(x) - @left) * (@passage.end - @passage.start)
   sign = if @is_right_to_left { -1 } else { 1 }
   var before = Int(scaled_x / width), after = before + 1
-  while not text.is_boundary(left_side + sign * before) { before -= 1 }
-  while not text.is_boundary(left_side + sign * after) {
+  while not excerpt.is_boundary(left_side + sign * before) { before -= 1 }
+  while not excerpt.is_boundary(left_side + sign * after) {
     invariant 0 < after <= @passage.end - @passage.start
     decreases @passage.end - @passage.start - after
 
