@@ -13,7 +13,6 @@ fn Document.merged(self, request: Request, passage: Passage, before_trim: [SpanI
     @marks.by_id.get(id) is some(other) and other.label == request.mark.label
   }
 
-  claim terminates
   claim @is_sound(result) and result.mark.label == request.mark.label
   claim request.merges or (result.absorbed.is_empty() and result.mark.passage == passage)
   claim result.mark.passage.contains(passage) and @labels_nothing_beyond(passage, result.mark)

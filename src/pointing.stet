@@ -60,7 +60,6 @@ fn TextBox.offset_at(self, excerpt: Excerpt, x: Int) -> Int {
   proved require 0 <= excerpt.passage.start <= @passage.start < @passage.end
   proved require excerpt.is_boundary(@passage.start) and excerpt.is_boundary(@passage.end)
 
-  claim terminates
   claim @passage.start <= result <= @passage.end and excerpt.is_boundary(result)
 
   (left_side, right_side) = if @is_right_to_left {

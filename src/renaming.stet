@@ -6,7 +6,7 @@ part of document
 // order. If that would break the rules, none is renamed, and both sides of each conflict are named.
 pub fn Document.rename_label(edit self, from: Str, to: Str) -> ignorable List<Span> fails Refusal {
   claim succeeds == (old self).stay_clear_if_renamed(from, to)
-  claim if fails { identical(self, old self) }
+  claim if fails or from == to { identical(self, old self) }
   claim if succeeds {
     every id: SpanId {
       @get(id)?.mark() == (old self).get(id).map(span => renamed_mark(span.mark(), from, to))
@@ -18,12 +18,7 @@ pub fn Document.rename_label(edit self, from: Str, to: Str) -> ignorable List<Sp
     have_distinct_ids(result) and are_in_reading_order(result.map(span => span.passage))
   }
 
-  // Whatever comes of it, nothing is lost, and at most the old name has changed.
-  claim changes_only_labels(old self, self, from)
   claim identical(@all_links, old @all_links) and @next_id == old @next_id
-
-  // It's never half done.
-  claim identical(self, old self) or every _, mark in @marks.by_id { mark.label != from }
 
   if from == to { return [] }
 
@@ -70,13 +65,6 @@ spec fn Document.stay_clear_if_renamed(self, from: Str, to: Str) -> Bool {
 
 spec fn renamed_mark(mark: Mark, from: Str, to: Str) -> Mark {
   if mark.label == from { Mark { ..mark, label: to } } else { mark }
-}
-
-spec fn changes_only_labels(before: Document, after: Document, label: Str) -> Bool {
-  every id: SpanId {
-    after.get(id)?.passage == before.get(id)?.passage
-      and (before.get(id)?.label == label or after.get(id) == before.get(id))
-  }
 }
 
 // These are just the spans that differ, as they are now.

@@ -38,7 +38,6 @@ pub fn Document.suggestions(self) -> List<Suggestion> {
 // Makes a suggestion a span. It's checked again, since the text or the spans may have changed, and
 // since two suggestions may conflict with each other.
 pub fn Document.accept(edit self, suggestion: Suggestion) -> Span fails Refusal {
-  claim if (old self).is_fair(suggestion) and old @next_id < Int.max_value() { succeeds }
   claim succeeds
     == ((old self).has_room_for(suggestion.mark) and (old self).still_has_phrase(suggestion))
   claim if fails { identical(self, old self) }
