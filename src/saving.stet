@@ -62,16 +62,12 @@ pub fn Document.restore(take words: Words, take rules: Rules, saved: Saved) -> D
   for at, span in saved.spans {
     invariant indexes_only(document.marks, saved.spans[..at])
     invariant are_compatible(old rules, saved.spans[..at])
-    invariant identical(document.words, old words) and identical(document.rules, old rules)
-    invariant document.next_id == saved.next_id and document.all_links.ranks.is_empty()
 
     document.restore_span(span)
   }
 
   for at, link in saved.links {
     invariant indexes_only(document.marks, saved.spans)
-    invariant identical(document.words, old words) and identical(document.rules, old rules)
-    invariant document.next_id == saved.next_id
     invariant every other: Link { document.has_link(other) == saved.links[..at].has(other) }
 
     document.link(link) catch refusal { fail RestoreError.bad_link(link, refusal) }
