@@ -182,4 +182,5 @@ A rename or a correction compares spans in pairs if they share text and don't co
 - spans.stet lists what the package offers, and NOTES.md has its finer rules.
 - src/ has the code, with each file's own tests beside it.
 - tests/ has the tests that call the package as a user would, most of them on random input, and the plain models.
-- test/ has the scripts that run a book-length text through a built program, to check its speed and memory.
+- test/ has the scripts, which are built programs that check answers, speed and memory on a book-length text.
+- demo/ has the example, and the program that draws the picture at the top.
